@@ -1,0 +1,27 @@
+# Notes
+
+## Open questions about the spec
+Each has the answer that the program gives today.
+
+- **Which point travels in a straight line?** The flange, which is where tools are mounted. A
+  controller that moves a tool's tip in a line, or that blends joint angles, takes another path.
+- **Which way does a half turn go?** A move turns the shorter way around. Within 0.01° of a half
+  turn the controller could go either way, so both ways have to be clear.
+- **Does "contact" mean touching the volume, or entering its margin?** Entering its margin, since
+  that's what rejects a move.
+- **Is a tool exactly at the margin clear?** No. Rounding can't tell that from a tool just inside
+  it, so the program takes the safe side. A move that's clear by under 0.001 mm may be rejected too.
+- **Can mounting a tool get a step rejected?** Yes. The tool isn't checked on the move to that step,
+  but it is checked where it's mounted. Otherwise a runbook could end with a tool inside a volume,
+  and be approved.
+
+## Rules that must always hold
+1. A move is approved only if every attached tool stays clear of every volume by the margin, along
+   the whole sweep and not just at its ends.
+2. A tool counts as attached on every move after the step that mounts it, up to and including the
+   move to the step that removes it, and on no other.
+3. Every step is in the report exactly once, in runbook order, with its original number.
+4. A rejection names the tool and the volume, and tells truly where the contact begins and what the
+   smallest clearance is. A move that's safe isn't rejected.
+5. A runbook is never passed by mistake: not if a step was rejected, and not if a part of either
+   file wasn't understood.
