@@ -7,3 +7,4 @@ limits src/main.stet
 // The layers. None of them may use a port, so only main reads and prints.
 folder src/model restricted
 folder src/sweep restricted
+folder src/kinematics restricted

@@ -35,6 +35,15 @@ pub fn Shape.padding(self) -> F64 {
   }
 }
 
+// The distance from the shape's center to the farthest point of its core.
+pub fn Shape.core_radius(self) -> F64 {
+  match self {
+    :box(size) => size.length() / 2.0
+    :cylinder(radius, length) => radius.hypot(length / 2.0)
+    :sphere(_) => 0.0
+  }
+}
+
 // Returns a point of the core that lies farthest in `direction` (its support point).
 pub fn Solid.farthest_point(self, direction: Vector) -> Vector {
   local = @pose.turn.inverse().rotate(direction)

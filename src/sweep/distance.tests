@@ -1,7 +1,7 @@
 import random
 import vectors { vec3 }
+import model/plain
 import model/solids { pose }
-import ./plain
 
 fn Bounds.is_about(self, expected: F64) -> Bool {
   @at_least.is_near(expected, 0.0001) and @at_most.is_near(expected, 0.0001)

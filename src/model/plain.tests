@@ -1,7 +1,7 @@
 // Random solids, and a slow, plain way to measure between them that shares nothing with GJK.
 import random { Rng }
 import vectors { vec3 }
-import model/solids { Pose, Shape, Solid, Vector }
+import ./solids { Pose, Shape, Solid, Vector }
 
 // Half of these are round numbers, so that faces are often parallel and edges often meet exactly.
 fn random_number(edit rng: Rng, limit: F64) -> F64 {

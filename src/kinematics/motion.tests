@@ -1,0 +1,61 @@
+import random
+import vectors { vec3 }
+import model/plain
+import model/solids { pose }
+
+fn yawed(degrees: F64) -> Pose { pose([0.0; 3], [0.0, 0.0, degrees]) }
+
+fn is_same_pose(a: Pose, b: Pose) -> Bool {
+  [vec3(1.0, 0.0, 0.0), vec3(0.0, 1.0, 0.0), vec3(0.0, 0.0, 1.0)].all(
+    point => (a.transform_point(point) - b.transform_point(point)).length() < 1e-9
+  )
+}
+
+test "position and orientation change at an even rate" {
+  motions = between(yawed(0.0), pose([100.0, 0.0, 40.0], [0.0, 0.0, 120.0]))
+  expect motions.size == 1
+  expect is_same_pose(motions[0].pose_at(0.25), pose([25.0, 0.0, 10.0], [0.0, 0.0, 30.0]))
+}
+
+test "a turn goes the shorter way around" {
+  expect is_same_pose(between(yawed(170.0), yawed(-170.0))[0].pose_at(0.5), yawed(180.0))
+  expect is_same_pose(between(yawed(0.0), yawed(340.0))[0].pose_at(0.5), yawed(-10.0))
+}
+
+test "a half turn may go either way" {
+  motions = between(yawed(0.0), yawed(each(180.0, -180.0)))
+  expect motions.any(motion => is_same_pose(motion.pose_at(0.5), yawed(90.0)))
+  expect motions.any(motion => is_same_pose(motion.pose_at(0.5), yawed(-90.0)))
+  expect between(yawed(0.0), yawed(179.995)).size == 2
+  expect between(yawed(0.0), yawed(179.98)).size == 1
+}
+
+test "a motion joins its two poses, as spherical interpolation does" (seed: u32) {
+  var rng = random.new(seed)
+  (start, end) = (plain.random_pose(edit rng, 900.0), plain.random_pose(edit rng, 900.0))
+  motions = between(start, end)
+  for motion in motions {
+    expect is_same_pose(motion.pose_at(0.0), start) and is_same_pose(motion.pose_at(1.0), end)
+  }
+
+  fraction = rng.float()
+  blended = Pose { turn: start.turn.slerp(end.turn, fraction), at: start.at.mix(end.at, fraction) }
+  expect motions.any(motion => is_same_pose(motion.pose_at(fraction), blended))
+}
+
+test "no point of a part bulges or travels more than its bound" (seed: u32) {
+  var rng = random.new(seed)
+  part = plain.random_solid(edit rng, 600.0, 300.0)
+  point = part.farthest_point(plain.random_pose(edit rng, 1.0).at)
+  from = rng.float()
+  share = (1.0 - from) * rng.float()
+  for motion in between(plain.random_pose(edit rng, 900.0), plain.random_pose(edit rng, 900.0)) {
+    first = motion.pose_at(from).transform_point(point)
+    last = motion.pose_at(from + share).transform_point(point)
+    for along in [0.1, 0.5, 0.8, 1.0] {
+      actual = motion.pose_at(from + share * along).transform_point(point)
+      expect (actual - first.mix(last, along)).length() <= motion.max_bulge(part, share) + 1e-9
+      expect (actual - first).length() <= motion.max_travel(part, share) + 1e-9
+    }
+  }
+}
