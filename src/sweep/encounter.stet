@@ -1,0 +1,69 @@
+// Follows one part of a tool past one keep-out volume.
+//
+// Sampling poses could step over a thin volume. So a span of the motion only counts as clear when a
+// bound covers all of it, and a span that the bound can't settle is cut in half.
+import kinematics/motion { Motion }
+import model/solids { Solid }
+import ./distance
+
+// Places along a motion are whole ticks, so that spans meet exactly.
+internal const last_tick = 1 << 40
+internal type Tick = Int where 0 <= it <= last_tick
+
+// A search stops refining once it's this close to its answer, in millimeters.
+const tolerance = 0.001
+
+// Bounds give up this much for rounding, which is about 1e-9 mm at the largest coordinates.
+const rounding_allowance = 0.000001
+
+// `part` is placed relative to the flange, and `volume` relative to the cell.
+internal data Encounter { motion: Motion, part: Solid, volume: Solid }
+
+internal fn fraction(ticks: Int) -> F64 { F64(ticks) / F64(last_tick) }
+
+fn Encounter.part_at(self, tick: Tick) -> Solid { @part.placed(@motion.pose_at(fraction(tick))) }
+
+fn Encounter.clearance_at(self, tick: Tick) -> F64 {
+  distance.between(@part_at(tick), @volume).at_most
+}
+
+// The clearance is at least this all through the span. The part stays within its bulge of the
+// convex hull of where it begins and ends. A bound that's over `enough` isn't refined any further.
+fn Encounter.clearance_bound(self, from: Tick, to: Tick, enough: F64) -> F64 {
+  slack = @motion.max_bulge(@part, fraction(to - from)) + rounding_allowance
+  distance.from_hull(@part_at(from), @part_at(to), @volume, enough + slack).at_least - slack
+}
+
+fn Encounter.is_span_clear(self, from: Tick, to: Tick, margin: F64) -> Bool {
+  @clearance_bound(from, to, margin) > margin
+}
+
+// Whether the stretch from `tick` to the next one is inside a span that's clear.
+internal spec fn Encounter.is_cleared(self, tick: Int, margin: F64) -> Bool {
+  any from: Tick {
+    any to: Tick { from <= tick < to and @is_span_clear(from, to, margin) }
+  }
+}
+
+// Returns where the part first comes within `margin` of the volume, or none if it never does.
+internal fn Encounter.first_contact(self, margin: F64) -> Tick? {
+  // Nothing is skipped on the way to the contact, or to the end if there isn't one.
+  claim every tick in 0..(result else last_tick) { @is_cleared(tick, margin) }
+
+  var reached: Tick = 0, stride: Tick = last_tick
+  while reached < last_tick {
+    invariant every tick in 0..reached { @is_cleared(tick, margin) }
+
+    next: Tick = min(reached + stride, last_tick)
+    if @is_span_clear(reached, next, margin) {
+      reached = next
+      stride = min(stride * 2, last_tick)
+    } else if stride == 1 or @clearance_at(reached) <= margin + tolerance {
+      return reached
+    } else {
+      stride /= 2
+    }
+  }
+
+  none
+}

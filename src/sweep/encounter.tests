@@ -1,0 +1,100 @@
+import random
+import model/plain
+import model/solids { Pose, pose }
+
+fn ball(radius: F64, position: [F64; 3]) -> Solid {
+  Solid { shape: :sphere(radius), pose: pose(position) }
+}
+
+fn block(size: [F64; 3], position: [F64; 3]) -> Solid {
+  Solid { shape: :box(solids.vector(size)), pose: pose(position) }
+}
+
+fn moving_to(end: Pose, part: Solid, volume: Solid) -> Encounter {
+  Encounter { motion: motion.between(Pose.identity(), end)[0], part, volume }
+}
+
+fn Encounter.has_contact_at(self, margin: F64, expected: F64) -> Bool {
+  @first_contact(margin) is some(tick) and expected - 0.0001 <= fraction(tick) <= expected
+}
+
+test "a grain that crosses a foil is caught, though both ends are clear" {
+  foil = block([0.001, 100.0, 100.0], [61_803.0, 0.0, 0.0])
+  crossing = moving_to(pose([100_000.0, 0.0, 0.0]), ball(0.001, [0.0; 3]), foil)
+  expect crossing.has_contact_at(0.0, 0.61803)
+}
+
+test "contact begins at the margin" {
+  wall = block([100.0, 500.0, 500.0], [550.0, 0.0, 0.0])
+  expect moving_to(pose([1000.0, 0.0, 0.0]), ball(20.0, [0.0; 3]), wall).has_contact_at(30.0, 0.45)
+}
+
+test "a swing is caught where the straight line between its ends is clear" {
+  post = ball(10.0, [500.0, 0.0, 0.0])
+  start = pose([0.0; 3], [0.0, 0.0, -60.0])
+  swing = Encounter {
+    motion: motion.between(start, start.inverse())[0],
+    part: ball(10.0, [500.0, 0.0, 0.0]),
+    volume: post,
+  }
+
+  // The centers are 50 mm apart when the angle between them is this.
+  degrees = 2.0 * F64(0.05).asin().to_degrees()
+  expect swing.has_contact_at(30.0, (60.0 - degrees) / 120.0)
+}
+
+test "a swing is clear where only the straight line between its ends is blocked" {
+  post = ball(10.0, [250.0, 250.0, 0.0])
+  swing = moving_to(pose([0.0; 3], [0.0, 0.0, 90.0]), ball(10.0, [500.0, 0.0, 0.0]), post)
+  expect swing.first_contact(30.0) is none
+}
+
+test "sliding along a wall is clear just outside the margin, but not at it" {
+  wall = block([5000.0, 100.0, 500.0], [0.0, 85.0, 0.0])
+  slide = moving_to(pose([2000.0, 0.0, 0.0]), block([20.0; 3], [0.0; 3]), wall)
+  expect slide.first_contact(24.99) is none
+  expect slide.first_contact(25.0) == 0
+}
+
+test "a contact at the very end counts, and so does one without any motion" {
+  (tip, post) = (ball(10.0, [0.0; 3]), ball(10.0, [100.0, 0.0, 0.0]))
+  expect moving_to(pose([80.0, 0.0, 0.0]), tip, post).has_contact_at(0.0, 1.0)
+  expect moving_to(Pose.identity(), tip, post).first_contact(81.0) == 0
+  expect moving_to(Pose.identity(), tip, post).first_contact(79.0) is none
+}
+
+fn random_encounter(edit rng: random.Rng) -> Encounter {
+  motions = motion.between(plain.random_pose(edit rng, 300.0), plain.random_pose(edit rng, 300.0))
+  Encounter {
+    motion: motions[rng.below(motions.size)],
+    part: plain.random_solid(edit rng, 900.0, 200.0),
+    volume: plain.random_solid(edit rng, 900.0, 200.0),
+  }
+}
+
+fn Encounter.plain_clearance(self, tick: Tick) -> F64 {
+  plain.distance(@part_at(tick), @volume, 30)
+}
+
+test "no sampled pose is inside the margin before the first contact" (seed: u32) {
+  var rng = random.new(seed)
+  encounter = random_encounter(edit rng)
+  margin = each(0.0, 120.0)
+  contact = encounter.first_contact(margin)
+  if contact is some(tick) { expect encounter.clearance_at(tick) <= margin + 0.002 }
+  if contact == 0 { return }
+  for sample in 0..=100 {
+    expect encounter.plain_clearance((contact else last_tick) * sample / 100) > margin
+  }
+}
+
+test "a span's bound holds all through it" (seed: u32) {
+  var rng = random.new(seed)
+  encounter = random_encounter(edit rng)
+  width = last_tick >> rng.below(6)
+  from = rng.between(0, last_tick - width)
+  bound = encounter.clearance_bound(from, from + width, F64.infinity())
+  for sample in 0..=20 {
+    expect encounter.plain_clearance(from + width * sample / 20) >= bound
+  }
+}
