@@ -67,3 +67,26 @@ internal fn Encounter.first_contact(self, margin: F64) -> Tick? {
 
   none
 }
+
+// A span that may hold a smaller clearance than any found so far, though none below `bound`.
+type Span { from: Tick, to: Tick, bound: F64 }
+
+fn has_lower_bound(a: Span, b: Span) -> Bool { a.bound < b.bound }
+
+// Returns the smallest clearance over the whole motion, which is 0 if the two ever touch. It's a
+// branch-and-bound search, which looks at the most promising span first.
+internal fn Encounter.smallest_clearance(self) -> F64 {
+  var smallest = min(@clearance_at(0), @clearance_at(last_tick))
+  var spans = Heap.of([Span { from: 0, to: last_tick, bound: 0.0 }], has_lower_bound)
+  while spans.pop(has_lower_bound) is some(span) and span.bound < smallest - tolerance {
+    middle: Tick = (span.from + span.to) / 2
+    smallest = min(smallest, @clearance_at(middle))
+    if @motion.max_travel(@part, fraction(middle - span.from)) <= tolerance { continue }
+    for (from, to) in [(span.from, middle), (middle, span.to)] {
+      bound = max(@clearance_bound(from, to, smallest), span.bound)
+      spans.push(Span { from, to, bound }, has_lower_bound)
+    }
+  }
+
+  smallest
+}

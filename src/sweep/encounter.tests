@@ -98,3 +98,47 @@ test "a span's bound holds all through it" (seed: u32) {
     expect encounter.plain_clearance(from + width * sample / 20) >= bound
   }
 }
+
+test "the smallest clearance may be at either end or between them" {
+  tip = ball(10.0, [0.0; 3])
+  for x in [-30.0, 1030.0] {
+    passing = moving_to(pose([1000.0, 0.0, 0.0]), tip, ball(10.0, [x, 40.0, 0.0]))
+    expect passing.smallest_clearance().is_near(30.0, 0.002)
+  }
+
+  passing = moving_to(pose([1000.0, 0.0, 0.0]), tip, ball(10.0, [618.0, 40.0, 0.0]))
+  expect passing.smallest_clearance().is_near(20.0, 0.002)
+}
+
+test "the smallest clearance of a swing is at the top of its arc" {
+  wall = block([5000.0, 100.0, 500.0], [0.0, 575.0, 0.0])
+  swing = moving_to(pose([0.0; 3], [0.0, 0.0, 130.0]), ball(10.0, [500.0, 0.0, 0.0]), wall)
+  expect swing.smallest_clearance().is_near(15.0, 0.002)
+}
+
+test "the smallest clearance is 0 for a part that goes through a volume" {
+  foil = block([0.001, 100.0, 100.0], [618.0, 0.0, 0.0])
+  crossing = moving_to(pose([1000.0, 0.0, 0.0]), ball(0.001, [0.0; 3]), foil)
+  expect crossing.smallest_clearance() <= 0.001
+}
+
+test "no sample is below the smallest clearance, and the nearest one is close to it" (seed: u32) {
+  var rng = random.new(seed)
+  encounter = random_encounter(edit rng)
+  smallest = encounter.smallest_clearance()
+  var sampled = F64.infinity()
+  for sample in 0..=200 {
+    sampled = min(sampled, encounter.clearance_at(last_tick * sample / 200))
+  }
+
+  expect smallest <= sampled + 0.002
+  expect smallest >= sampled - encounter.motion.max_travel(encounter.part, 1.0 / 400.0) - 0.002
+}
+
+test "the two searches agree on which margins can be kept" (seed: u32) {
+  var rng = random.new(seed)
+  encounter = random_encounter(edit rng)
+  smallest = encounter.smallest_clearance()
+  expect encounter.first_contact(smallest) is not none
+  if smallest > 0.003 { expect encounter.first_contact(smallest - 0.003) is none }
+}
