@@ -1,0 +1,33 @@
+// Turns a runbook's steps into the moves that the arm makes, with the tools that it carries.
+pub module
+
+import model/cell { ToolId }
+import model/runbook { Step, is_attached }
+import model/solids { Pose }
+
+pub data Move { from: Pose, to: Pose, tools: List<ToolId> }
+
+// Returns the move to each step. The arm starts at the first step's pose, with no tools.
+pub fn plan(steps: [Step]) -> List<Move> {
+  claim result.size == steps.size
+  claim every index, move in result { is_move_to(steps, index, move) }
+
+  var moves = List<Move>(), attached = Set<ToolId>()
+  for index, step in steps {
+    invariant moves.size == index and every done, move in moves { is_move_to(steps, done, move) }
+    invariant every tool: ToolId { attached.has(tool) == is_attached(steps, index, tool) }
+
+    moves.push(Move { from: steps[max(index - 1, 0)].pose, to: step.pose, tools: attached.keys() })
+    attached.retain(tool => not step.detaches.has(tool))
+    attached.extend(step.attaches)
+  }
+
+  moves
+}
+
+pub spec fn is_move_to(steps: [Step], index: Int, move: Move) -> Bool {
+  0 <= index < steps.size
+    and identical(move.from, steps[max(index - 1, 0)].pose)
+    and identical(move.to, steps[index].pose)
+    and every tool: ToolId { move.tools.has(tool) == is_attached(steps, index, tool) }
+}
