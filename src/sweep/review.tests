@@ -1,0 +1,87 @@
+import model/solids { Solid, pose }
+
+fn ball(position: [F64; 3]) -> Solid { Solid { shape: :sphere(10.0), pose: pose(position) } }
+
+fn post(name: Str, position: [F64; 3]) -> Volume { Volume { name, solid: ball(position) } }
+
+fn tool(name: Str, parts: List<Solid>, mount: Pose = Pose.identity()) -> Tool {
+  Tool { name, mount, parts }
+}
+
+fn step(x: F64, yaw: F64 = 0.0, attaches: List<ToolId> = [], detaches: List<ToolId> = []) -> Step {
+  Step { number: "{x}", pose: pose([x, 0.0, 0.0], [0.0, 0.0, yaw]), attaches, detaches }
+}
+
+fn summary(contacts: [Contact]) -> List<Text> {
+  contacts.map(
+    contact => "{contact.tool} {contact.volume} {contact.begins.to_fixed(3)} {contact.clearance.to_fixed(2)}"
+  )
+}
+
+// A tip at the flange, and a post in its way, halfway from x = 0 to x = 1000.
+const blocked = Cell {
+  margin: 30.0,
+  volumes: [post("post", [500.0, 0.0, 0.0])],
+  tools: [tool("tip", [ball([0.0; 3])])],
+}
+
+test "only the moves that carry a tool through a volume are rejected" {
+  verdicts = check_runbook(blocked, [
+    step(0.0),
+    step(1000.0, attaches: [0]),
+    step(0.0),
+    step(100.0),
+    step(1000.0, detaches: [0]),
+    step(0.0),
+  ])
+
+  expect verdicts.map(verdict => verdict.is_approved()) == [true, true, false, true, false, true]
+  expect verdicts[2].tools == ["tip"]
+  expect summary(verdicts[2].contacts) == ["tip post 0.450 0.00"]
+}
+
+test "each tool is checked against each volume, and contacts come earliest first" {
+  cell = Cell {
+    margin: 30.0,
+    volumes: [
+      post("far", [900.0, 0.0, 0.0]),
+      post("aside", [500.0, 400.0, 0.0]),
+      post("high", [200.0, 0.0, 340.0]),
+    ],
+    tools: [tool("tip", [ball([0.0; 3])]), tool("mast", [ball([0.0, 0.0, 300.0])])],
+  }
+
+  verdicts = check_runbook(cell, [step(0.0, attaches: [0, 1]), step(1000.0)])
+  expect summary(verdicts[1].contacts) == ["mast high 0.170 20.00", "tip far 0.850 0.00"]
+}
+
+test "a part is placed through its tool's mount, and then through the flange" {
+  // The mount turns the part from x to y and adds 100, and the flange turns that to -x.
+  mount = pose([0.0, 100.0, 0.0], [0.0, 0.0, 90.0])
+  cell = Cell {
+    margin: 30.0,
+    volumes: [post("post", [-345.0, 0.0, 0.0])],
+    tools: [tool("elbow", [ball([200.0, 0.0, 0.0])], mount)],
+  }
+
+  verdicts = check_runbook(cell, [step(0.0, 90.0, attaches: [0]), step(0.0, 90.0)])
+  expect summary(verdicts[1].contacts) == ["elbow post 0.000 25.00"]
+}
+
+test "the first contact and the smallest clearance may come from different parts" {
+  fork = tool("fork", [ball([0.0, 25.0, 0.0]), ball([200.0, 40.0, 0.0]), ball([0.0, 45.0, 0.0])])
+  steps = [step(0.0, attaches: [0]), step(1000.0)]
+  verdicts = check_runbook(Cell { ..blocked, tools: [fork] }, steps)
+  expect summary(verdicts[1].contacts) == ["fork post 0.270 5.00"]
+}
+
+test "a half turn is rejected if either way around is blocked" {
+  cell = Cell {
+    margin: 0.0,
+    volumes: [post("post", [0.0, each(500.0, -500.0), 0.0])],
+    tools: [tool("arm", [ball([500.0, 0.0, 0.0])])],
+  }
+
+  verdicts = check_runbook(cell, [step(0.0, attaches: [0]), step(0.0, 180.0)])
+  expect summary(verdicts[1].contacts) == ["arm post 0.487 0.00"]
+}
