@@ -8,3 +8,4 @@ limits src/main.stet
 folder src/model restricted
 folder src/sweep restricted
 folder src/kinematics restricted
+folder src/parsing restricted

@@ -1,0 +1,68 @@
+// Reads a cell file, which is JSON. A name that's unknown or repeated is an error, since skipping
+// it could lose a volume or leave one in the wrong place.
+pub module
+
+import json { Json }
+import model/cell { Cell, Tool, Volume }
+import model/solids { Solid }
+import ./numbers { is_in_range }
+
+type Margin = F64 where it >= 0.0 and is_in_range(it), "must be from 0 to 1000000"
+type Length = F64 where it > 0.0 and is_in_range(it), "must be above 0, and at most 1000000"
+
+type Sides = [F64; 3]
+  where it.all(side => side > 0.0 and is_in_range(side)),
+    "must each be above 0, and at most 1000000"
+
+type Triple = [F64; 3] where it.all(is_in_range), "must each be from -1000000 to 1000000"
+const zeros: Triple = [0.0; 3]
+
+type VolumeName = Text where not it.is_blank(), "can't be blank"
+
+// A runbook has to be able to name the tool.
+type ToolName = Text
+  where not it.is_empty() and not it.bytes.any(byte => byte.is_space() or byte == '#'),
+    "must be one word, without #"
+
+type Parts = List<SolidEntry> where not it.is_empty(), "must have at least one shape"
+
+data CellFile {
+  margin: Margin,
+  volumes: Map<VolumeName, SolidEntry>,
+  tools: Map<ToolName, ToolEntry>,
+}
+
+data ToolEntry { mount: MountEntry, parts: Parts }
+data MountEntry { at: Triple, rpy: Triple = zeros }
+
+type SolidEntry = box(BoxEntry) | cylinder(CylinderEntry) | sphere(SphereEntry)
+data BoxEntry { size: Sides, at: Triple, rpy: Triple = zeros }
+data CylinderEntry { radius: Length, length: Length, at: Triple, rpy: Triple = zeros }
+data SphereEntry { radius: Length, at: Triple }
+
+CellFile is Json
+SolidEntry is Json { tag = :member("shape") }
+
+pub fn parse(source: [u8]) -> Cell fails json.Error {
+  file = json.decode_strict<CellFile>(source, accepts_non_finite: false)
+  Cell {
+    margin: file.margin,
+    volumes: file.volumes.map((name, entry) => Volume { name, solid: entry.solid() }),
+    tools: file.tools.map((name, entry) => Tool {
+      name,
+      mount: solids.pose(entry.mount.at, entry.mount.rpy),
+      parts: entry.parts.map(part => part.solid()),
+    }),
+  }
+}
+
+fn SolidEntry.solid(self) -> Solid {
+  match self {
+    :box(box) => Solid { shape: :box(solids.vector(box.size)), pose: solids.pose(box.at, box.rpy) }
+    :cylinder(cylinder) => Solid {
+      shape: :cylinder(cylinder.radius, cylinder.length),
+      pose: solids.pose(cylinder.at, cylinder.rpy),
+    }
+    :sphere(sphere) => Solid { shape: :sphere(sphere.radius), pose: solids.pose(sphere.at) }
+  }
+}

@@ -1,0 +1,64 @@
+import vectors { vec3 }
+import model/solids { pose }
+
+const sample = """
+  \{
+    "margin": 25,
+    "volumes": \{
+      "press": \{"shape": "box", "size": [1, 2, 3], "at": [4, 5, 6], "rpy": [0, 0, 30]},
+      "roof post": \{"shape": "cylinder", "radius": 7, "length": 8, "at": [9, 0, 0], "rpy": [5, 0, 0]}
+    },
+    "tools": \{
+      "probe": \{
+        "mount": \{"at": [0, 0, 50], "rpy": [0, 45, 0]},
+        "parts": [\{"shape": "sphere", "radius": 2.5, "at": [0, 0, -600]}]
+      }
+    }
+  }
+  """
+
+test "every field reaches the cell" {
+  press = Solid { shape: :box(vec3(1.0, 2.0, 3.0)), pose: pose([4.0, 5.0, 6.0], [0.0, 0.0, 30.0]) }
+  post = Solid { shape: :cylinder(7.0, 8.0), pose: pose([9.0, 0.0, 0.0], [5.0, 0.0, 0.0]) }
+  tip = Solid { shape: :sphere(2.5), pose: pose([0.0, 0.0, -600.0]) }
+  expect parse(sample) == Cell {
+    margin: 25.0,
+    volumes: [Volume { name: "press", solid: press }, Volume { name: "roof post", solid: post }],
+    tools: [Tool { name: "probe", mount: pose([0.0, 0.0, 50.0], [0.0, 45.0, 0.0]), parts: [tip] }],
+  }
+}
+
+// Returns what's wrong with the sample once `right` is replaced by `wrong`.
+fn problem(right: Str, wrong: Str) -> Text {
+  _ = parse(sample.replace(right, wrong)) catch e { return "{e.path}: {e.reason}" }
+  "nothing"
+}
+
+test "a margin may be 0" { expect problem("25", "0") == "nothing" }
+
+test "a number that's out of range is refused" {
+  expect problem("25", "-1") == "margin: must be from 0 to 1000000"
+  expect problem("25", "1e999") == "margin: is out of range"
+  expect problem("25", `"NaN"`) == "margin: must be a finite number"
+  expect problem("[1, 2, 3]", "[1, 0, 3]")
+    == "volumes.press.size: must each be above 0, and at most 1000000"
+  expect problem("[4, 5, 6]", "[4, 5, 1000001]")
+    == "volumes.press.at: must each be from -1000000 to 1000000"
+  expect problem("7", "-7") == "volumes.roof post.radius: must be above 0, and at most 1000000"
+}
+
+test "anything that's missing is refused" {
+  expect problem(`"margin": 25,`, "") == "margin: is needed"
+  expect problem(`"at": [4, 5, 6],`, "") == "volumes.press.at: is needed"
+  expect problem("[4, 5, 6]", "[4, 5]") == "volumes.press.at: has the wrong number of items"
+  expect problem(`{"shape": "sphere", "radius": 2.5, "at": [0, 0, -600]}`, "")
+    == "tools.probe.parts: must have at least one shape"
+}
+
+test "a name that's repeated, misspelled or unusable is refused" {
+  expect problem("roof post", "press") == "volumes.press: appears twice"
+  expect problem("roof post", " ") == "volumes. : its name can't be blank"
+  expect problem("probe", "long probe") == "tools.long probe: its name must be one word, without #"
+  expect problem("box", "cone") == "volumes.press.shape: must be box, cylinder or sphere"
+  expect problem("rpy", "ryp").contains("ryp isn't allowed here. Did you mean rpy?")
+}
