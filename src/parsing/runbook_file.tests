@@ -1,0 +1,70 @@
+import model/solids { Solid, pose }
+
+fn tool(name: Str) -> Tool {
+  Tool {
+    name,
+    mount: Pose.identity(),
+    parts: [Solid { shape: :sphere(1.0), pose: Pose.identity() }],
+  }
+}
+
+const tools: List<Tool> = [tool("probe"), tool("camera")]
+
+test "poses and tool changes are read, and a step without a pose stays where it is" {
+  source = """
+    # Weekly check
+    010 at 1 -2 3.5 rpy 10 20 30 attach camera
+
+    4.2\tattach probe detach camera  # swap
+    12a at 0 0 1e3 rpy 0 0 0
+    """
+
+  first = pose([1.0, -2.0, 3.5], [10.0, 20.0, 30.0])
+  expect parse(source, tools) == [
+    Step { number: "010", pose: first, attaches: [1] },
+    Step { number: "4.2", pose: first, attaches: [0], detaches: [1] },
+    Step { number: "12a", pose: pose([0.0, 0.0, 1000.0]) },
+  ]
+}
+
+test "no step is lost to a byte-order mark or a kind of line ending" {
+  ending = each("\n", "\r\n", "\r")
+  source = "\u{feff}1 at 0 0 0 rpy 0 0 0 # start{ending}2 attach probe{ending}3 detach probe"
+  expect parse(source, tools).map(step => step.number) == ["1", "2", "3"]
+}
+
+test "a runbook needs steps, and a pose to start from" {
+  expect parse(each("", "# nothing\n\n"), tools) fails :no_steps
+  expect parse("\n1 attach probe", tools) fails :on_line(2, :no_first_pose)
+}
+
+// Returns what's wrong with a step that comes after the probe is mounted.
+fn problem(line: Str) -> Text {
+  _ = parse("1 at 0 0 0 rpy 0 0 0 attach probe\n{line}", tools) catch e { return e.message() }
+  "nothing"
+}
+
+test "a line that isn't wholly understood is refused" {
+  expect problem("at 0 0 0 rpy 0 0 0") == "line 2: expected a step number, but found 'at'"
+  expect problem("1 detach probe") == "line 2: there's already a step 1"
+  expect problem("2") == "line 2: a step needs a pose or a tool change"
+  expect problem(each("2 at 0 0 0", "2 at 0 0 0 rpy 0 0", "2 at 0 0 0 0 0 0 attach camera"))
+    == "line 2: a pose is written as 'at X Y Z rpy ROLL PITCH YAW'"
+  expect problem("2 at 0 0 0 rpy 0 0 0 5").starts_with("line 2: unexpected '5'")
+  expect problem("2 detach probe at 0 0 0 rpy 0 0 0").starts_with("line 2: unexpected 'at'")
+  expect problem("2 attach") == "line 2: 'attach' and 'detach' need a tool's name"
+}
+
+test "a number has to be finite and in range" {
+  word = each("1,5", "NaN", "inf", "1e999", "-1000000.1")
+  expect problem(each("2 at 0 {word} 0 rpy 0 0 0", "2 at 0 0 0 rpy 0 0 {word}"))
+    == "line 2: expected a number from -1000000 to 1000000, but found '{word}'"
+}
+
+test "a tool change has to be possible" {
+  expect problem("2 attach drill") == "line 2: the cell has no tool named 'drill'"
+  expect problem("2 attach probe") == "line 2: 'probe' is already attached"
+  expect problem("2 detach camera") == "line 2: 'camera' isn't attached"
+  expect problem("2 detach probe attach probe") == "line 2: 'probe' is changed twice in one step"
+  expect problem("2 detach probe\n3 attach probe") == "nothing"
+}
