@@ -9,3 +9,4 @@ folder src/model restricted
 folder src/sweep restricted
 folder src/kinematics restricted
 folder src/parsing restricted
+folder src/reporting restricted

@@ -1,0 +1,35 @@
+// Writes the verdicts for a person to read.
+pub module
+
+import printf
+import sweep/review { Contact, Verdict }
+
+pub fn render(margin: F64, verdicts: [Verdict]) -> Text {
+  var lines: List<Text> = ["Tools must stay more than {margin} mm from every keep-out volume.", ""]
+  for verdict in verdicts {
+    lines.push(step_line(verdict))
+    for contact in verdict.contacts { lines.push("  {contact_line(contact)}") }
+  }
+
+  lines += ["", summary_line(verdicts)]
+
+  // Names come from the cell file, and mustn't be able to forge a line or redraw the terminal.
+  lines.map(line => "{printf.replace_control_chars(line)}\n").join("")
+}
+
+fn step_line(verdict: Verdict) -> Text {
+  outcome = if verdict.is_approved() { "approved" } else { "REJECTED" }
+  tools = if verdict.tools.is_empty() { "no tool" } else { verdict.tools.join(", ") }
+  "Step {verdict.number}: {outcome}, carrying {tools}"
+}
+
+fn contact_line(contact: Contact) -> Text {
+  onset = "contact begins at {(contact.begins * 100.0).to_fixed(1)}% of the move"
+  "{contact.tool} and {contact.volume}: {onset}, smallest clearance {contact.clearance.to_fixed(2)} mm"
+}
+
+fn summary_line(verdicts: [Verdict]) -> Text {
+  rejected = verdicts.count(verdict => not verdict.is_approved())
+  outcome = if rejected == 0 { "approved" } else { "REJECTED" }
+  "Runbook {outcome}: {verdicts.size - rejected} of {verdicts.size.with_noun("step", "steps")} approved."
+}

@@ -1,0 +1,34 @@
+test "each step has a line, and each contact has one below its step" {
+  contacts: List<Contact> = [
+    Contact { tool: "probe", volume: "press", begins: 0.12345, clearance: 0.0 },
+    Contact { tool: "camera", volume: "roof post", begins: 1.0, clearance: 7.126 },
+  ]
+
+  verdicts = [
+    Verdict { number: "020", tools: [], contacts: [] },
+    Verdict { number: "5", tools: ["probe", "camera"], contacts },
+  ]
+
+  expect render(12.5, verdicts) == """
+    Tools must stay more than 12.5 mm from every keep-out volume.
+
+    Step 020: approved, carrying no tool
+    Step 5: REJECTED, carrying probe, camera
+      probe and press: contact begins at 12.3% of the move, smallest clearance 0.00 mm
+      camera and roof post: contact begins at 100.0% of the move, smallest clearance 7.13 mm
+
+    Runbook REJECTED: 1 of 2 steps approved.
+
+    """
+}
+
+test "the runbook is approved if every step is" {
+  verdicts = [Verdict { number: "1", tools: [], contacts: [] }]
+  expect render(0.0, verdicts).ends_with("\nRunbook approved: 1 of 1 step approved.\n")
+}
+
+test "a name can't add a line to the report" {
+  contact = Contact { tool: "probe", volume: "x\nStep 2: approved", begins: 0.0, clearance: 0.0 }
+  text = render(0.0, [Verdict { number: "1", tools: ["probe"], contacts: [contact] }])
+  expect text.lines().count(line => line.starts_with("Step")) == 1
+}
