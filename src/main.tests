@@ -112,3 +112,14 @@ test "the report matches a plain model of a rail" (steps: RailSteps) with scenar
     expect run_command("runbook cell") == CommandResult { exit_code, stdout }
   })
 }
+
+test "a runbook can't end by mounting a tool inside a volume" with scenarios {
+  with_files("1 at 500 0 0 rpy 0 0 0 attach low", rail_cell, () => {
+    result = run_command("runbook cell")
+    expect result.exit_code == 1
+    expect result.stdout.lines()[2..4] == [
+      "Step 1: REJECTED, carrying no tool",
+      "  low and wall: contact begins as the tool is mounted, smallest clearance 0.00 mm",
+    ]
+  })
+}

@@ -9,6 +9,7 @@ pub fn render(margin: F64, verdicts: [Verdict]) -> Text {
   for verdict in verdicts {
     lines.push(step_line(verdict))
     for contact in verdict.contacts { lines.push("  {contact_line(contact)}") }
+    for contact in verdict.mounting_contacts { lines.push("  {mounting_line(contact)}") }
   }
 
   lines += ["", summary_line(verdicts)]
@@ -24,8 +25,14 @@ fn step_line(verdict: Verdict) -> Text {
 }
 
 fn contact_line(contact: Contact) -> Text {
-  onset = "contact begins at {(contact.begins * 100.0).to_fixed(1)}% of the move"
-  "{contact.tool} and {contact.volume}: {onset}, smallest clearance {contact.clearance.to_fixed(2)} mm"
+  describe(contact, "at {(contact.begins * 100.0).to_fixed(1)}% of the move")
+}
+
+fn mounting_line(contact: Contact) -> Text { describe(contact, "as the tool is mounted") }
+
+fn describe(contact: Contact, onset: Str) -> Text {
+  clearance = "smallest clearance {contact.clearance.to_fixed(2)} mm"
+  "{contact.tool} and {contact.volume}: contact begins {onset}, {clearance}"
 }
 
 fn summary_line(verdicts: [Verdict]) -> Text {

@@ -12,17 +12,21 @@ import ./encounter { Encounter, Tick, last_tick }
 // `clearance` is the smallest distance between the two on the whole move.
 pub data Contact { tool: Text, volume: Text, begins: F64, clearance: F64 }
 
-// `tools` are those that are attached on the move. `contacts` are in the order that they begin.
-pub data Verdict { number: Text, tools: List<Text>, contacts: List<Contact> }
+pub data Verdict {
+  number: Text,
+  tools: List<Text>,                      // those that are attached on the move
+  contacts: List<Contact>,                // in the order that they begin
+  mounting_contacts: List<Contact> = [],  // of the tools that the step mounts, where it mounts them
+}
 
-pub fn Verdict.is_approved(self) -> Bool { @contacts.is_empty() }
+pub fn Verdict.is_approved(self) -> Bool { @contacts.is_empty() and @mounting_contacts.is_empty() }
 
 pub fn check_runbook(cell: Cell, steps: [Step]) -> List<Verdict> {
   // Each step has one verdict, in order and with its own number.
   claim result.size == steps.size
   claim every index, step in steps { result[index].number == step.number }
   claim every index, verdict in result {
-    if verdict.is_approved() { is_safe_move(cell, steps, index) }
+    if verdict.is_approved() { is_safe_step(cell, steps, index) }
   }
 
   var verdicts = List<Verdict>()
@@ -30,25 +34,27 @@ pub fn check_runbook(cell: Cell, steps: [Step]) -> List<Verdict> {
     invariant verdicts.size == index
     invariant every done, verdict in verdicts {
       verdict.number == steps[done].number
-        and if verdict.is_approved() { is_safe_move(cell, steps, done) }
+        and if verdict.is_approved() { is_safe_step(cell, steps, done) }
     }
 
     verdicts.push(Verdict {
       number: steps[index].number,
       tools: move.tools.map(id => cell.tools[id].name),
       contacts: find_contacts(cell, move.tools, move.from, move.to),
+      mounting_contacts: find_contacts(cell, steps[index].attaches, move.to, move.to),
     })
   }
 
   verdicts
 }
 
-// Whether each tool that's attached on the move to the step at `index` is clear of each volume.
-spec fn is_safe_move(cell: Cell, steps: [Step], index: Int) -> Bool {
+// Whether each tool that's attached on the move to the step at `index` is clear of each volume, and
+// so is each tool that's mounted there.
+spec fn is_safe_step(cell: Cell, steps: [Step], index: Int) -> Bool {
   0 <= index < steps.size and every id, tool in cell.tools {
-    if is_attached(steps, index, id) {
-      is_tool_clear(cell, tool, steps[max(index - 1, 0)].pose, steps[index].pose)
-    }
+    (from, to) = (steps[max(index - 1, 0)].pose, steps[index].pose)
+    (if is_attached(steps, index, id) { is_tool_clear(cell, tool, from, to) })
+      and (if steps[index].attaches.has(id) { is_tool_clear(cell, tool, to, to) })
   }
 }
 

@@ -85,3 +85,11 @@ test "a half turn is rejected if either way around is blocked" {
   verdicts = check_runbook(cell, [step(0.0, attaches: [0]), step(0.0, 180.0)])
   expect summary(verdicts[1].contacts) == ["arm post 0.487 0.00"]
 }
+
+test "a tool that's mounted inside the margin rejects its step, and the move away" {
+  verdicts = check_runbook(blocked, [step(0.0), step(540.0, attaches: [0]), step(1000.0)])
+  expect verdicts.map(verdict => verdict.is_approved()) == [true, false, false]
+  expect verdicts[1].contacts.is_empty()
+  expect summary(verdicts[1].mounting_contacts) == ["tip post 0.000 20.00"]
+  expect summary(verdicts[2].contacts) == ["tip post 0.000 20.00"]
+}
