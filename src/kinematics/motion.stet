@@ -49,3 +49,12 @@ pub fn Motion.max_travel(self, part: Solid, share: F64) -> F64 {
 pub fn Motion.max_bulge(self, part: Solid, share: F64) -> F64 {
   @turn.length() * @turning_speed(part) * share * share / 8.0
 }
+
+// Like `max_bulge`, but for the path that a fixed `solid` seems to take as it's seen from the
+// flange. In that turning frame, a point has a centrifugal and a Coriolis acceleration.
+pub fn Motion.max_apparent_bulge(self, solid: Solid, share: F64) -> F64 {
+  offset = solid.pose.at - @start.at
+  turning_speed = max(@turn.cross(offset).length(), @turn.cross(offset - @travel).length())
+    + @turn.length() * solid.shape.core_radius()
+  (@turn.length() * turning_speed + 2.0 * @turn.cross(@travel).length()) * share * share / 8.0
+}

@@ -59,3 +59,20 @@ test "no point of a part bulges or travels more than its bound" (seed: u32) {
     }
   }
 }
+
+test "no point of a fixed solid seems to bulge more than its bound" (seed: u32) {
+  var rng = random.new(seed)
+  solid = plain.random_solid(edit rng, 600.0, 300.0)
+  point = solid.farthest_point(plain.random_pose(edit rng, 1.0).at)
+  from = rng.float()
+  share = (1.0 - from) * rng.float()
+  for motion in between(plain.random_pose(edit rng, 900.0), plain.random_pose(edit rng, 900.0)) {
+    first = motion.pose_at(from).inverse().transform_point(point)
+    last = motion.pose_at(from + share).inverse().transform_point(point)
+    for along in [0.1, 0.5, 0.8] {
+      seen = motion.pose_at(from + share * along).inverse().transform_point(point)
+      expect (seen - first.mix(last, along)).length()
+        <= motion.max_apparent_bulge(solid, share) + 1e-9
+    }
+  }
+}

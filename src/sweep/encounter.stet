@@ -23,15 +23,35 @@ internal fn fraction(ticks: Int) -> F64 { F64(ticks) / F64(last_tick) }
 
 fn Encounter.part_at(self, tick: Tick) -> Solid { @part.placed(@motion.pose_at(fraction(tick))) }
 
+fn Encounter.volume_seen_at(self, tick: Tick) -> Solid {
+  @volume.placed(@motion.pose_at(fraction(tick)).inverse())
+}
+
 fn Encounter.clearance_at(self, tick: Tick) -> F64 {
   distance.between(@part_at(tick), @volume).at_most
 }
 
-// The clearance is at least this all through the span. The part stays within its bulge of the
-// convex hull of where it begins and ends. A bound that's over `enough` isn't refined any further.
+// The clearance is at least this all through the span. A bound that's over `enough` isn't refined
+// any further.
+//
+// Either bound would do alone. But when a flat face circles a shaft, the first is so loose that the
+// spans become tiny, and the second is just as loose when a round tool spins beside a wall.
 fn Encounter.clearance_bound(self, from: Tick, to: Tick, enough: F64) -> F64 {
+  bound = @bound_from_cell(from, to, enough)
+  if bound > enough { bound } else { max(bound, @bound_from_flange(from, to, enough)) }
+}
+
+// The part stays within its bulge of the convex hull of where it begins and ends.
+fn Encounter.bound_from_cell(self, from: Tick, to: Tick, enough: F64) -> F64 {
   slack = @motion.max_bulge(@part, fraction(to - from)) + rounding_allowance
   distance.from_hull(@part_at(from), @part_at(to), @volume, enough + slack).at_least - slack
+}
+
+// The same, but the part is held still, and the volume moves around it.
+fn Encounter.bound_from_flange(self, from: Tick, to: Tick, enough: F64) -> F64 {
+  slack = @motion.max_apparent_bulge(@volume, fraction(to - from)) + rounding_allowance
+  (first, last) = (@volume_seen_at(from), @volume_seen_at(to))
+  distance.from_hull(first, last, @part, enough + slack).at_least - slack
 }
 
 fn Encounter.is_span_clear(self, from: Tick, to: Tick, margin: F64) -> Bool {

@@ -142,3 +142,13 @@ test "the two searches agree on which margins can be kept" (seed: u32) {
   expect encounter.first_contact(smallest) is not none
   if smallest > 0.003 { expect encounter.first_contact(smallest - 0.003) is none }
 }
+
+// With only one of the two bounds, these would take billions of spans.
+test "a steady clearance is settled quickly, whichever of the two is round" {
+  round = Solid { shape: :cylinder(50.0, 500.0), pose: Pose.identity() }
+  flat = block([20.0, 1_000_000.0, 20.0], [70.0, 0.0, 0.0])
+  (part, volume) = each((round, flat), (flat, round))
+  circling = moving_to(pose([0.0; 3], [0.0, 0.0, 170.0]), part, volume)
+  expect circling.smallest_clearance().is_near(10.0, 0.002)
+  expect circling.first_contact(9.998) is none
+}
