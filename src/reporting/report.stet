@@ -36,7 +36,8 @@ fn describe(contact: Contact, onset: Str) -> Text {
 }
 
 fn summary_line(verdicts: [Verdict]) -> Text {
-  rejected = verdicts.count(verdict => not verdict.is_approved())
-  outcome = if rejected == 0 { "approved" } else { "REJECTED" }
-  "Runbook {outcome}: {verdicts.size - rejected} of {verdicts.size.with_noun("step", "steps")} approved."
+  approved = verdicts.count(verdict => verdict.is_approved())
+  outcome = if approved == verdicts.size { "approved" } else { "REJECTED" }
+  steps = verdicts.size.with_noun("step", "steps")
+  "Runbook {outcome}: {approved.with_commas()} of {steps} approved."
 }

@@ -1,0 +1,32 @@
+#!/bin/sh
+# Runs a long runbook in a crowded cell through the built program, $PROGRAM.
+set -eu
+
+# 200 posts stand in a row at y = 2000, and the probe reaches 1000 from the flange.
+awk 'BEGIN {
+  print "{\"margin\": 25, \"volumes\": {"
+  for (i = 0; i < 200; i++) {
+    printf "%s\"post %d\": {\"shape\": \"cylinder\", \"radius\": 50, \"length\": 3000, \"at\": [%d, 2000, 0]}\n",
+      (i ? "," : ""), i, i * 5000
+  }
+  print "}, \"tools\": {\"probe\": {\"mount\": {\"at\": [0, 0, 0], \"rpy\": [0, 90, 0]}, \"parts\": ["
+  print "{\"shape\": \"cylinder\", \"radius\": 5, \"length\": 990, \"at\": [0, 0, 495]},"
+  print "{\"shape\": \"sphere\", \"radius\": 10, \"at\": [0, 0, 990]}]}}}"
+}' > cell.json
+
+# The probe swings once in front of each post, 10 mm short of it, and then 48 times farther back.
+awk 'BEGIN {
+  for (i = 0; i < 10000; i++) {
+    printf "%d at %d %d 0 rpy 0 0 %d%s\n", i + 1, int(i / 50) * 5000, (i % 50 < 2 ? 940 : -500),
+      (i % 2 ? 170 : 10), (i ? "" : " attach probe")
+  }
+}' > runbook
+
+code=0
+"$PROGRAM" runbook cell.json > out || code=$?
+test "$code" = 1
+
+seq 10000 > expected
+sed -n 's/^Step \([0-9]*\):.*/\1/p' out | diff expected -
+test "$(grep -c '^  probe and post .* smallest clearance 10.00 mm$' out)" = 200
+test "$(tail -n 1 out)" = 'Runbook REJECTED: 9,800 of 10,000 steps approved.'
