@@ -10,7 +10,8 @@ Each has the answer that the program gives today.
 - **Does "contact" mean touching the volume, or entering its margin?** Entering its margin, since
   that's what rejects a move.
 - **Is a tool exactly at the margin clear?** No. Rounding can't tell that from a tool just inside
-  it, so the program takes the safe side. A move that's clear by under 0.001 mm may be rejected too.
+  it, so the program takes the safe side. A move that's clear by about 0.001 mm or less may be
+  rejected too, or by a few times that with shapes that are tens of meters long.
 - **Can mounting a tool get a step rejected?** Yes. The tool isn't checked on the move to that step,
   but it is checked where it's mounted. Otherwise a runbook could end with a tool inside a volume,
   and be approved.
@@ -22,6 +23,21 @@ Each has the answer that the program gives today.
    move to the step that removes it, and on no other.
 3. Every step is in the report exactly once, in runbook order, with its original number.
 4. A rejection names the tool and the volume, and tells truly where the contact begins and what the
-   smallest clearance is. A move that's safe isn't rejected.
+   smallest clearance is. A move that's plainly safe isn't rejected.
 5. A runbook is never passed by mistake: not if a step was rejected, and not if a part of either
    file wasn't understood.
+
+## Other rules
+- A step number begins with a digit, and may have letters and dots, as in 010, 4.2 or 12a. Numbers
+  needn't rise, but no two may be written the same.
+- Several tools may be attached at once. They aren't checked against each other.
+- A runbook is refused, with no report, if it has no steps, names a tool that the cell lacks,
+  attaches one that's attached, detaches one that isn't, or changes one twice in a step.
+- A cell file is refused if it has an unknown or repeated name, a negative margin, a size that isn't
+  above 0, a tool with no parts, or a tool's name with a space or a # in it.
+- Only the first mistake in the files is reported.
+- Only the orientation counts, and not how it's written: yaw 0 to 350 turns back by 10°, and 0 to 360
+  doesn't turn.
+- A rejection lists each pair of a tool and a volume once, earliest contact first.
+- A tool that's mounted inside the margin also rejects the move away, at 0%.
+- Figures in the report are rounded to the nearest, so a rejected clearance can read as the margin.
