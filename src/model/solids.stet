@@ -1,7 +1,6 @@
 // The shapes that keep-out volumes and tools are made of. Lengths are in millimeters.
 pub module
 
-import arrays
 import vectors { vec3 }
 import extra/space
 
@@ -15,8 +14,9 @@ pub data Solid { shape: Shape, pose: Pose }
 
 // `angles` are roll, pitch and yaw in degrees, about the fixed x, y and z axes in that order.
 pub fn pose(position: [F64; 3], angles: [F64; 3] = [0.0; 3]) -> Pose {
-  [roll, pitch, yaw] = arrays.map(angles, degrees => degrees.to_radians())
-  Pose { turn: space.Quat.from_euler(:zyx, yaw, pitch, roll), at: vector(position) }
+  [roll, pitch, yaw] = angles
+  turn = space.Quat.from_euler(:zyx, yaw.to_radians(), pitch.to_radians(), roll.to_radians())
+  Pose { turn, at: vector(position) }
 }
 
 pub fn vector(parts: [F64; 3]) -> Vector { vec3(parts[0], parts[1], parts[2]) }
