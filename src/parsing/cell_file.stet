@@ -3,6 +3,7 @@
 pub module
 
 import json { Json }
+import vectors { vec3 }
 import model/cell { Cell, Tool, Volume }
 import model/solids { Solid }
 import ./numbers { is_in_range }
@@ -44,6 +45,12 @@ CellFile is Json
 SolidEntry is Json { tag = :member("shape") }
 
 pub fn parse(source: [u8]) -> Cell fails json.Error {
+  // The cell has all that the JSON has, and nothing else.
+  claim if succeeds {
+    json.decode_strict<CellFile>(source, accepts_non_finite: false) returns entries
+      and is_cell_of(entries, result)
+  }
+
   file = json.decode_strict<CellFile>(source, accepts_non_finite: false)
   Cell {
     margin: file.margin,
@@ -64,5 +71,37 @@ fn SolidEntry.solid(self) -> Solid {
       pose: solids.pose(cylinder.at, cylinder.rpy),
     }
     :sphere(sphere) => Solid { shape: :sphere(sphere.radius), pose: solids.pose(sphere.at) }
+  }
+}
+
+spec fn is_cell_of(file: CellFile, cell: Cell) -> Bool {
+  identical(cell.margin, file.margin)
+    and cell.volumes.size == file.volumes.size
+    and cell.tools.size == file.tools.size
+    and (every index, entry in file.volumes.entry_list() {
+      cell.volumes[index].name == entry.key and is_solid_of(entry.value, cell.volumes[index].solid)
+    })
+    and every index, entry in file.tools.entry_list() {
+      cell.tools[index].name == entry.key and is_tool_of(entry.value, cell.tools[index])
+    }
+}
+
+spec fn is_tool_of(entry: ToolEntry, tool: Tool) -> Bool {
+  identical(tool.mount, solids.pose(entry.mount.at, entry.mount.rpy))
+    and tool.parts.size == entry.parts.size
+    and every index, part in entry.parts { is_solid_of(part, tool.parts[index]) }
+}
+
+spec fn is_solid_of(entry: SolidEntry, solid: Solid) -> Bool {
+  match entry {
+    :box(box) => solid.shape is :box(size)
+      and identical(size, vec3(box.size[0], box.size[1], box.size[2]))
+      and identical(solid.pose, solids.pose(box.at, box.rpy))
+    :cylinder(cylinder) => solid.shape is :cylinder(radius, length)
+      and identical((radius, length), (cylinder.radius, cylinder.length))
+      and identical(solid.pose, solids.pose(cylinder.at, cylinder.rpy))
+    :sphere(sphere) => solid.shape is :sphere(radius)
+      and identical(radius, sphere.radius)
+      and identical(solid.pose, solids.pose(sphere.at))
   }
 }

@@ -1,4 +1,3 @@
-import vectors { vec3 }
 import model/solids { pose }
 
 const sample = """
@@ -26,6 +25,19 @@ test "every field reaches the cell" {
     volumes: [Volume { name: "press", solid: press }, Volume { name: "roof post", solid: post }],
     tools: [Tool { name: "probe", mount: pose([0.0, 0.0, 50.0], [0.0, 45.0, 0.0]), parts: [tip] }],
   }
+}
+
+test "each tool keeps all of its parts, in order" {
+  source =
+    `{"margin": 1, "volumes": {}, "tools": {"grinder": {"mount": {"at": [0, 0, 0]}, "parts": [`
+      + `{"shape": "box", "size": [1, 2, 3], "at": [0, 0, 10]},`
+      + `{"shape": "cylinder", "radius": 4, "length": 5, "at": [0, 0, 20]},`
+      + `{"shape": "sphere", "radius": 6, "at": [0, 0, 30]}]}}}`
+  expect parse(source).tools[0].parts == [
+    Solid { shape: :box(vec3(1.0, 2.0, 3.0)), pose: pose([0.0, 0.0, 10.0]) },
+    Solid { shape: :cylinder(4.0, 5.0), pose: pose([0.0, 0.0, 20.0]) },
+    Solid { shape: :sphere(6.0), pose: pose([0.0, 0.0, 30.0]) },
+  ]
 }
 
 // Returns what's wrong with the sample once `right` is replaced by `wrong`.
@@ -61,4 +73,11 @@ test "a name that's repeated, misspelled or unusable is refused" {
   expect problem("probe", "long probe") == "tools.long probe: its name must be one word, without #"
   expect problem("box", "cone") == "volumes.press.shape: must be box, cylinder or sphere"
   expect problem("rpy", "ryp").contains("ryp isn't allowed here. Did you mean rpy?")
+}
+
+test "a field that's given twice is refused, and so is anything after the cell" {
+  expect problem(`"margin": 25,`, `"margin": 25, "margin": 0,`) == "margin: appears twice"
+  expect problem(`"tools"`, `"volumes": {}, "tools"`) == "volumes: appears twice"
+  expect problem(`"size"`, `"at": [0, 0, 0], "size"`) == "volumes.press.at: appears twice"
+  expect parse(sample + sample) fails json.Error { .. }
 }
