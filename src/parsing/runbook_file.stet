@@ -23,6 +23,7 @@ pub type Problem =
   | already_attached(Text)
   | not_attached(Text)
   | changed_twice(Text)
+  | line_break_in_comment
 
 pub fn Error.message(self) -> Text {
   match self {
@@ -45,6 +46,7 @@ fn Problem.message(self) -> Text {
     :already_attached(name) => "'{name}' is already attached"
     :not_attached(name) => "'{name}' isn't attached"
     :changed_twice(name) => "'{name}' is changed twice in one step"
+    :line_break_in_comment => "a comment has an unusual line break, which could hide a step"
   }
 }
 
@@ -54,9 +56,7 @@ pub fn parse(source: Str, tools: [Tool]) -> List<Step> fails Error {
   var reader = Reader {}
   for id, tool in tools { reader.tool_ids[tool.name] = id }
   for index, line in text.lines() {
-    words = line.cut('#').0.words().list()
-    if words.is_empty() { continue }
-    reader.add_step(words[0], words[1..]) catch problem { fail Error.on_line(index + 1, problem) }
+    reader.add_line(line) catch problem { fail Error.on_line(index + 1, problem) }
   }
 
   if reader.steps.is_empty() { fail Error.no_steps }
@@ -68,6 +68,19 @@ type Reader {
   steps: List<Step> = [],
   step_numbers: Set<Text> = Set(),
   attached: Set<ToolId> = Set(),
+}
+
+fn Reader.add_line(edit self, line: Str) fails Problem {
+  (content, comment) = line.cut('#')
+  if comment is some(text) and has_line_break(text) { fail Problem.line_break_in_comment }
+  words = content.words().list()
+  if not words.is_empty() { @add_step(words[0], words[1..]) }
+}
+
+// Looks for Unicode's other line breaks. Only some editors start a new line at these, so there's no
+// telling whether the writer meant what follows as a step or as more of the comment.
+fn has_line_break(text: Str) -> Bool {
+  ["\u{b}", "\u{c}", "\u{85}", "\u{2028}", "\u{2029}"].any(mark => text.contains(mark))
 }
 
 const words_in_pose = 8

@@ -33,6 +33,18 @@ test "no step is lost to a byte-order mark or a kind of line ending" {
   expect parse(source, tools).map(step => step.number) == ["1", "2", "3"]
 }
 
+test "a comment can't hide a step behind a line break that only some editors show" {
+  line_break = each("\u{b}", "\u{c}", "\u{85}", "\u{2028}", "\u{2029}")
+  expect problem("2 detach probe # done{line_break}3 attach camera")
+    == "line 2: a comment has an unusual line break, which could hide a step"
+  expect problem("# done{line_break}2 attach camera").starts_with("line 2: a comment has")
+  expect problem("2 detach probe{line_break}3 attach camera").starts_with("line 2: ")
+}
+
+test "any other text may be in a comment, and a page break may be outside one" {
+  expect problem("2 detach probe #\t90° … #3 — 点検\n\u{c}\n3 attach probe") == "nothing"
+}
+
 test "a runbook needs steps, and a pose to start from" {
   expect parse(each("", "# nothing\n\n"), tools) fails :no_steps
   expect parse("\n1 attach probe", tools) fails :on_line(2, :no_first_pose)
