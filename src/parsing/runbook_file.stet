@@ -51,11 +51,18 @@ fn Problem.message(self) -> Text {
 }
 
 pub fn parse(source: Str, tools: [Tool]) -> List<Step> fails Error {
+  // Each line that has any words before its comment becomes one step, in order.
+  claim if succeeds { are_steps_of(written_steps(lines_of(source)), tools, result) }
+  claim if succeeds { not result.is_empty() and has_distinct_numbers(result) }
+
   // A lone CR ends a line too, or a comment could hide the step after it.
   text = source.trim_prefix("\u{feff}").replace("\r\n", "\n").replace("\r", "\n")
-  var reader = Reader {}
-  for id, tool in tools { reader.tool_ids[tool.name] = id }
-  for index, line in text.lines() {
+  lines = text.lines()
+  var reader = Reader.new(tools)
+  for index, line in lines {
+    invariant identical(reader.tools, tools)
+    invariant are_steps_of(written_steps(lines[..index]), tools, reader.steps)
+
     reader.add_line(line) catch problem { fail Error.on_line(index + 1, problem) }
   }
 
@@ -64,10 +71,22 @@ pub fn parse(source: Str, tools: [Tool]) -> List<Step> fails Error {
 }
 
 type Reader {
-  tool_ids: Map<Text, ToolId> = Map(),
+  tools: [Tool],
+  tool_ids: Map<Text, ToolId>,
   steps: List<Step> = [],
   step_numbers: Set<Text> = Set(),
   attached: Set<ToolId> = Set(),
+}
+  claim every name, id in @tool_ids { id < @tools.size and @tools[id].name == name }
+  claim every step in @steps { @step_numbers.has(step.number) }
+  claim has_distinct_numbers(@steps)
+
+fn Reader.new(tools: [Tool]) -> Reader {
+  claim identical(result.tools, tools) and result.steps.is_empty()
+
+  var tool_ids = Map<Text, ToolId>()
+  for id, tool in tools { tool_ids[tool.name] = id }
+  Reader { tools, tool_ids }
 }
 
 fn Reader.add_line(edit self, line: Str) fails Problem {
@@ -86,6 +105,12 @@ fn has_line_break(text: Str) -> Bool {
 const words_in_pose = 8
 
 fn Reader.add_step(edit self, number: Str, words: [Str]) fails Problem {
+  claim if succeeds {
+    @steps.size == (old @steps).size + 1
+      and identical(@steps[..@steps.size - 1], old @steps)
+      and is_step_of(number, words, @tools, old @steps, @steps[@steps.size - 1])
+  }
+
   if not is_step_number(number) { fail Problem.bad_step_number(number) }
   if @step_numbers.has(number) { fail Problem.repeated_step_number(number) }
   if words.is_empty() { fail Problem.empty_step }
@@ -97,7 +122,15 @@ fn Reader.add_step(edit self, number: Str, words: [Str]) fails Problem {
   }
 
   var step = Step { number, pose }
-  for change in changes.chunks(2) { @change_tool(edit step, change) }
+  var at = 0
+  while at < changes.size {
+    invariant at <= changes.size and are_changes_of(changes[..at], @tools, step)
+    invariant step.number == number and identical(step.pose, pose)
+
+    @change_tool(edit step, changes[at], changes.get(at + 1))
+    at += 2
+  }
+
   @step_numbers.add(number)
   @steps.push(step)
 }
@@ -109,6 +142,8 @@ fn is_step_number(word: Str) -> Bool {
 }
 
 fn parse_pose(words: [Str]) -> Pose fails Problem {
+  claim if succeeds { is_pose_of(words, result) }
+
   ["at", x, y, z, "rpy", roll, pitch, yaw, ..] = words else fail Problem.bad_pose
   solids.pose(
     [parse_number(x), parse_number(y), parse_number(z)],
@@ -121,10 +156,9 @@ fn parse_number(word: Str) -> F64 fails Problem {
   fail Problem.bad_number(word)
 }
 
-fn Reader.change_tool(edit self, edit step: Step, change: [Str]) fails Problem {
-  verb = change[0]
+fn Reader.change_tool(edit self, edit step: Step, verb: Str, operand: Str?) fails Problem {
   if verb is not "attach" | "detach" { fail Problem.unexpected_word(verb) }
-  name = change.get(1) else fail Problem.no_tool_name
+  name = operand else fail Problem.no_tool_name
   id = @tool_ids.get(name) else fail Problem.unknown_tool(name)
   if step.attaches.has(id) or step.detaches.has(id) { fail Problem.changed_twice(name) }
 
@@ -136,5 +170,85 @@ fn Reader.change_tool(edit self, edit step: Step, change: [Str]) fails Problem {
     if not @attached.has(id) { fail Problem.not_attached(name) }
     @attached.swap_remove(id)
     step.detaches.push(id)
+  }
+}
+
+// The rest of this file says what a runbook means, for the claims on `parse`.
+
+spec fn lines_of(source: [u8]) -> List<List<u8>> {
+  lines = unmarked(source).replace("\r\n", "\n").replace("\r", "\n")
+  unmarked(lines).line_list()
+}
+
+spec fn unmarked(text: [u8]) -> [u8] {
+  if text.starts_with("\u{feff}") { text[3..] } else { text }
+}
+
+// The words of each line that has any before its comment.
+spec fn written_steps(lines: [[u8]]) -> List<List<List<u8>>> {
+  lines.map(line => line.cut('#').0.word_list()).filter(words => words.size > 0)
+}
+
+spec fn are_steps_of(written: [[[u8]]], tools: [Tool], steps: [Step]) -> Bool {
+  steps.size == written.size and every index, words in written {
+    words.size > 0 and is_step_of(words[0], words[1..], tools, steps[..index], steps[index])
+  }
+}
+
+spec fn is_step_of(
+  number: [u8],
+  words: [[u8]],
+  tools: [Tool],
+  earlier: [Step],
+  step: Step,
+) -> Bool {
+  step.number == number
+    and if words.size > 0 and words[0] == "at" {
+      is_pose_of(words, step.pose) and are_changes_of(words[8..], tools, step)
+    } else {
+      earlier.last() is some(previous)
+        and identical(step.pose, previous.pose)
+        and are_changes_of(words, tools, step)
+    }
+}
+
+spec fn is_pose_of(words: [[u8]], pose: Pose) -> Bool {
+  words.size >= 8
+    and words[4] == "rpy"
+    and triple_of(words[1], words[2], words[3]) is some(position)
+    and triple_of(words[5], words[6], words[7]) is some(angles)
+    and identical(pose, solids.pose(position, angles))
+}
+
+spec fn triple_of(a: [u8], b: [u8], c: [u8]) -> [F64; 3]? {
+  [try number_of(a), try number_of(b), try number_of(c)]
+}
+
+spec fn number_of(word: [u8]) -> F64? {
+  if word.size <= Size.max_items() { word.to_float() } else { none }
+}
+
+// The step changes just the tools that are named, and no word is left over.
+spec fn are_changes_of(words: [[u8]], tools: [Tool], step: Step) -> Bool {
+  words.size == 2 * (step.attaches.size + step.detaches.size)
+    and are_named(names_after("attach", words), tools, step.attaches)
+    and are_named(names_after("detach", words), tools, step.detaches)
+}
+
+// Reads the words in pairs, and gives the second of each pair that begins with `verb`.
+spec fn names_after(verb: [u8], words: [[u8]]) -> List<List<u8>> {
+  if words.size < 2 { return [] }
+  earlier = names_after(verb, words[..words.size - 2])
+  if words[words.size - 2] == verb { earlier + [words[words.size - 1]] } else { earlier }
+}
+
+spec fn are_named(names: [[u8]], tools: [Tool], ids: [ToolId]) -> Bool {
+  ids.size == names.size
+    and every index, id in ids { id < tools.size and tools[id].name == names[index] }
+}
+
+spec fn has_distinct_numbers(steps: [Step]) -> Bool {
+  every later, step in steps {
+    every earlier in 0..later { steps[earlier].number != step.number }
   }
 }

@@ -45,6 +45,44 @@ test "any other text may be in a comment, and a page break may be outside one" {
   expect problem("2 detach probe #\t90° … #3 — 点検\n\u{c}\n3 attach probe") == "nothing"
 }
 
+table Ending | text: Str {
+  lf         | "\n"
+  cr_lf      | "\r\n"
+  cr         | "\r"
+  blank_line | " \n\t\r\n"
+  comment    | "#1 attach drill\r# at 0 0 0 # \n"
+}
+
+type Coordinate = Int where -1_000_000 <= it <= 1_000_000
+data WrittenStep { x: Coordinate?, changes_probe: Bool, changes_camera: Bool, ending: Ending }
+
+// The claims on `parse` only cover the runbooks that it accepts.
+test "any well-formed runbook is accepted, and reads back" (written: List<WrittenStep>) {
+  var source = "0 at 0 0 0 rpy 0 0 0\n", is_attached = [false, false]
+  var expected: List<Step> = [Step { number: "0", pose: pose([0.0; 3]) }]
+  for index, line in written {
+    if line.x is none and not line.changes_probe and not line.changes_camera { continue }
+    var step = Step { number: "{written.size - index}.a", pose: expected[expected.size - 1].pose }
+    source.add(step.number)
+    if line.x is some(x) {
+      source.add(" at {x} 1000000 -1000000 rpy 0 {x} 0")
+      step.pose = pose([F64(x), 1e6, -1e6], [0.0, F64(x), 0.0])
+    }
+
+    for id, is_changed in [line.changes_probe, line.changes_camera] {
+      if not is_changed { continue }
+      source.add("\t{if is_attached[id] { "detach" } else { "attach" }}  {tools[id].name}")
+      if is_attached[id] { step.detaches.push(id) } else { step.attaches.push(id) }
+      is_attached[id] = not is_attached[id]
+    }
+
+    source.add(line.ending.text)
+    expected.push(step)
+  }
+
+  expect parse(source, tools) == expected
+}
+
 test "a runbook needs steps, and a pose to start from" {
   expect parse(each("", "# nothing\n\n"), tools) fails :no_steps
   expect parse("\n1 attach probe", tools) fails :on_line(2, :no_first_pose)
