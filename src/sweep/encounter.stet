@@ -65,14 +65,22 @@ internal spec fn Encounter.is_cleared(self, tick: Int, margin: F64) -> Bool {
   }
 }
 
+// Whether there's a reason to stop at `tick`: the part is no more than a thousandth of a millimeter
+// outside the margin there, or not even the way to the next tick can be shown to be clear.
+internal spec fn Encounter.is_blocked(self, tick: Tick, margin: F64) -> Bool {
+  tick < last_tick
+    and (@clearance_at(tick) <= margin + 0.001 or not @is_span_clear(tick, tick + 1, margin))
+}
+
 // Returns where the part first comes within `margin` of the volume, or none if it never does.
 internal fn Encounter.first_contact(self, margin: F64) -> Tick? {
   // Nothing is skipped on the way to the contact, or to the end if there isn't one.
   claim every tick in 0..(result else last_tick) { @is_cleared(tick, margin) }
+  claim if result is some(tick) { @is_blocked(tick, margin) }
 
   var reached: Tick = 0, stride: Tick = last_tick
   while reached < last_tick {
-    invariant every tick in 0..reached { @is_cleared(tick, margin) }
+    invariant stride > 0 and every tick in 0..reached { @is_cleared(tick, margin) }
 
     next: Tick = min(reached + stride, last_tick)
     if @is_span_clear(reached, next, margin) {
@@ -96,9 +104,14 @@ fn has_lower_bound(a: Span, b: Span) -> Bool { a.bound < b.bound }
 // Returns the smallest clearance over the whole motion, which is 0 if the two ever touch. It's a
 // branch-and-bound search, which looks at the most promising span first.
 internal fn Encounter.smallest_clearance(self) -> F64 {
+  // The answer is the clearance at some pose on the way, and not just a bound.
+  claim any tick: Tick { identical(result, @clearance_at(tick)) }
+
   var smallest = min(@clearance_at(0), @clearance_at(last_tick))
   var spans = Heap.of([Span { from: 0, to: last_tick, bound: 0.0 }], has_lower_bound)
   while spans.pop(has_lower_bound) is some(span) and span.bound < smallest - tolerance {
+    invariant any tick: Tick { identical(smallest, @clearance_at(tick)) }
+
     middle: Tick = (span.from + span.to) / 2
     smallest = min(smallest, @clearance_at(middle))
     if @motion.max_travel(@part, fraction(middle - span.from)) <= tolerance { continue }

@@ -5,7 +5,7 @@ import kinematics/motion { Motion }
 import kinematics/moves
 import model/cell { Cell, Tool, ToolId, Volume }
 import model/runbook { Step, is_attached }
-import model/solids { Pose }
+import model/solids { Pose, Solid }
 import ./encounter { Encounter, Tick, last_tick }
 
 // A tool that comes within the margin of a volume. `begins` is a fraction of the move, and
@@ -101,14 +101,51 @@ fn find_contacts(cell: Cell, tools: [ToolId], from: Pose, to: Pose) -> List<Cont
 // Gives the earliest contact and the smallest clearance, which may come from different parts.
 fn find_contact(tool: Tool, volume: Volume, motions: [Motion], margin: F64) -> Contact? {
   claim if result is none { is_clear_of(tool, volume, motions, margin) }
+  claim if result is some(contact) { is_contact_of(contact, tool, volume, motions, margin) }
 
   var earliest: Tick? = none, clearance = F64.infinity()
-  for motion in motions {
-    for part in tool.parts {
+  for motions_done, motion in motions {
+    invariant every done in motions[..motions_done] {
+      every part in tool.parts {
+        is_covered(meeting_of(done, tool, part, volume), margin, earliest, clearance)
+      }
+    }
+
+    invariant if earliest is some(tick) {
+      is_some_part_blocked(tool, volume, motions, margin, tick)
+        and is_some_parts_clearance(tool, volume, motions, clearance)
+    } else {
+      clearance == F64.infinity()
+    }
+
+    for parts_done, part in tool.parts {
+      invariant every done in motions[..motions_done] {
+        every other in tool.parts {
+          is_covered(meeting_of(done, tool, other, volume), margin, earliest, clearance)
+        }
+      }
+
+      invariant every done in tool.parts[..parts_done] {
+        is_covered(meeting_of(motion, tool, done, volume), margin, earliest, clearance)
+      }
+
+      invariant if earliest is some(tick) {
+        is_some_part_blocked(tool, volume, motions, margin, tick)
+          and is_some_parts_clearance(tool, volume, motions, clearance)
+      } else {
+        clearance == F64.infinity()
+      }
+
       meeting = Encounter { motion, part: part.placed(tool.mount), volume: volume.solid }
       tick = meeting.first_contact(margin) else continue
+      smallest = meeting.smallest_clearance()
+      prove identical(meeting, meeting_of(motion, tool, part, volume))
+      prove is_some_part_blocked(tool, volume, motions, margin, tick)
+      prove is_some_parts_clearance(tool, volume, motions, smallest)
+      prove identical(min(clearance, smallest), smallest)
+        or (earliest is not none and identical(min(clearance, smallest), clearance))
       earliest = min(tick, earliest else last_tick)
-      clearance = min(clearance, meeting.smallest_clearance())
+      clearance = min(clearance, smallest)
     }
   }
 
@@ -118,4 +155,63 @@ fn find_contact(tool: Tool, volume: Volume, motions: [Motion], margin: F64) -> C
     begins: encounter.fraction(try earliest),
     clearance,
   }
+}
+
+// Whether `contact` names the two, and has the earliest start and the least clearance of any part
+// of the tool, on any of the motions.
+spec fn is_contact_of(
+  contact: Contact,
+  tool: Tool,
+  volume: Volume,
+  motions: [Motion],
+  margin: F64,
+) -> Bool {
+  contact.tool == tool.name and contact.volume == volume.name and any first: Tick {
+    identical(contact.begins, encounter.fraction(first))
+      and is_some_part_blocked(tool, volume, motions, margin, first)
+      and is_some_parts_clearance(tool, volume, motions, contact.clearance)
+      and every motion in motions {
+        every part in tool.parts {
+          is_covered(meeting_of(motion, tool, part, volume), margin, first, contact.clearance)
+        }
+      }
+  }
+}
+
+spec fn is_some_part_blocked(
+  tool: Tool,
+  volume: Volume,
+  motions: [Motion],
+  margin: F64,
+  tick: Tick,
+) -> Bool {
+  any motion in motions {
+    any part in tool.parts {
+      meeting_of(motion, tool, part, volume).is_blocked(tick, margin)
+    }
+  }
+}
+
+spec fn is_some_parts_clearance(
+  tool: Tool,
+  volume: Volume,
+  motions: [Motion],
+  clearance: F64,
+) -> Bool {
+  any motion in motions {
+    any part in tool.parts {
+      identical(meeting_of(motion, tool, part, volume).smallest_clearance(), clearance)
+    }
+  }
+}
+
+// Whether the part is cleared up to `first`, and either to the end or no closer than `least`.
+spec fn is_covered(meeting: Encounter, margin: F64, first: Tick?, least: F64) -> Bool {
+  (every tick in 0..(first else last_tick) { meeting.is_cleared(tick, margin) })
+    and ((every tick in 0..last_tick { meeting.is_cleared(tick, margin) })
+      or not (meeting.smallest_clearance() < least))
+}
+
+spec fn meeting_of(motion: Motion, tool: Tool, part: Solid, volume: Volume) -> Encounter {
+  Encounter { motion, part: part.placed(tool.mount), volume: volume.solid }
 }

@@ -1,4 +1,4 @@
-import model/solids { Solid, pose }
+import model/solids { pose }
 
 fn ball(position: [F64; 3]) -> Solid { Solid { shape: :sphere(10.0), pose: pose(position) } }
 
@@ -84,6 +84,20 @@ test "a half turn is rejected if either way around is blocked" {
 
   verdicts = check_runbook(cell, [step(0.0, attaches: [0]), step(0.0, 180.0)])
   expect summary(verdicts[1].contacts) == ["arm post 0.487 0.00"]
+}
+
+// One way around, the first prong strikes the post after 84.3 degrees. The other way, the second
+// comes within the margin after only 33.4 degrees, and passes 20 mm above it.
+test "a half turn's first contact and smallest clearance may come from different ways around" {
+  side = each(1.0, -1.0)
+  cell = Cell {
+    margin: 30.0,
+    volumes: [post("post", [0.0, 500.0 * side, 0.0])],
+    tools: [tool("fork", [ball([500.0, 0.0, 0.0]), ball([-300.0, 400.0 * side, 40.0])])],
+  }
+
+  verdicts = check_runbook(cell, [step(0.0, attaches: [0]), step(0.0, 180.0)])
+  expect summary(verdicts[1].contacts) == ["fork post 0.186 0.00"]
 }
 
 test "a tool that's mounted inside the margin rejects its step, and the move away" {
