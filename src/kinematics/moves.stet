@@ -29,5 +29,11 @@ pub spec fn is_move_to(steps: [Step], index: Int, move: Move) -> Bool {
   0 <= index < steps.size
     and identical(move.from, steps[max(index - 1, 0)].pose)
     and identical(move.to, steps[index].pose)
-    and every tool: ToolId { move.tools.has(tool) == is_attached(steps, index, tool) }
+    and are_attached_tools(steps, index, move.tools)
+}
+
+// Whether `tools` has each tool that's attached on the move to the step at `index`, just once.
+pub spec fn are_attached_tools(steps: [Step], index: Int, tools: [ToolId]) -> Bool {
+  (every tool: ToolId { tools.has(tool) == is_attached(steps, index, tool) })
+    and tools.all_distinct(tool => tool)
 }

@@ -2,7 +2,7 @@
 pub module
 
 import kinematics/motion { Motion }
-import kinematics/moves
+import kinematics/moves { are_attached_tools }
 import model/cell { Cell, Tool, ToolId, Volume }
 import model/runbook { Step, is_attached }
 import model/solids { Pose, Solid }
@@ -29,6 +29,14 @@ pub fn check_runbook(cell: Cell, steps: [Step]) -> List<Verdict> {
     if verdict.is_approved() { is_safe_step(cell, steps, index) }
   }
 
+  // A verdict lists exactly the attached tools, and exactly the contacts that they have.
+  claim every index, verdict in result { is_verdict_on(cell, steps, index, verdict) }
+
+  // No step is rejected because of a tool that isn't there.
+  claim every index, verdict in result {
+    if not verdict.is_approved() { is_blocked_step(cell, steps, index) }
+  }
+
   var verdicts = List<Verdict>()
   for index, move in moves.plan(steps) {
     invariant verdicts.size == index
@@ -37,12 +45,31 @@ pub fn check_runbook(cell: Cell, steps: [Step]) -> List<Verdict> {
         and if verdict.is_approved() { is_safe_step(cell, steps, done) }
     }
 
-    verdicts.push(Verdict {
+    invariant every done, verdict in verdicts { is_verdict_on(cell, steps, done, verdict) }
+    invariant every done, verdict in verdicts {
+      if not verdict.is_approved() { is_blocked_step(cell, steps, done) }
+    }
+
+    verdict = Verdict {
       number: steps[index].number,
       tools: move.tools.map(id => cell.tools[id].name),
       contacts: find_contacts(cell, move.tools, move.from, move.to),
       mounting_contacts: find_contacts(cell, steps[index].attaches, move.to, move.to),
-    })
+    }
+
+    prove are_attached_tools(steps, index, move.tools)
+    prove are_names_of(cell, move.tools, verdict.tools)
+    prove is_verdict_on(cell, steps, index, verdict)
+    prove if verdict.contacts.size > 0 {
+      is_contact_among(cell, move.tools, move.from, move.to, verdict.contacts[0])
+    }
+
+    prove if verdict.mounting_contacts.size > 0 {
+      is_contact_among(cell, steps[index].attaches, move.to, move.to, verdict.mounting_contacts[0])
+    }
+
+    prove if not verdict.is_approved() { is_blocked_step(cell, steps, index) }
+    verdicts.push(verdict)
   }
 
   verdicts
@@ -84,10 +111,33 @@ fn find_contacts(cell: Cell, tools: [ToolId], from: Pose, to: Pose) -> List<Cont
     }
   }
 
+  claim are_contacts_of(cell, tools, from, to, result)
+
   motions = motion.between(from, to)
   var contacts = List<Contact>()
-  for id in tools {
-    for volume in cell.volumes {
+  for tools_done, id in tools {
+    invariant every contact in contacts { is_contact_among(cell, tools, from, to, contact) }
+    invariant every done in tools[..tools_done] {
+      every volume in cell.volumes {
+        done < cell.tools.size
+          and is_clear_or_listed(cell.tools[done], volume, motions, cell.margin, contacts)
+      }
+    }
+
+    for volumes_done, volume in cell.volumes {
+      invariant every contact in contacts { is_contact_among(cell, tools, from, to, contact) }
+      invariant every done in tools[..tools_done] {
+        every other in cell.volumes {
+          done < cell.tools.size
+            and is_clear_or_listed(cell.tools[done], other, motions, cell.margin, contacts)
+        }
+      }
+
+      invariant every done in cell.volumes[..volumes_done] {
+        id < cell.tools.size
+          and is_clear_or_listed(cell.tools[id], done, motions, cell.margin, contacts)
+      }
+
       if find_contact(cell.tools[id], volume, motions, cell.margin) is some(contact) {
         contacts.push(contact)
       }
@@ -157,6 +207,93 @@ fn find_contact(tool: Tool, volume: Volume, motions: [Motion], margin: F64) -> C
   }
 }
 
+spec fn is_verdict_on(cell: Cell, steps: [Step], index: Int, verdict: Verdict) -> Bool {
+  opaque
+
+  if index < 0 or index >= steps.size { return false }
+  (from, to) = (steps[max(index - 1, 0)].pose, steps[index].pose)
+  are_contacts_of(cell, steps[index].attaches, to, to, verdict.mounting_contacts)
+    and any tools: List<ToolId> {
+      are_attached_tools(steps, index, tools)
+        and are_names_of(cell, tools, verdict.tools)
+        and are_contacts_of(cell, tools, from, to, verdict.contacts)
+    }
+}
+
+spec fn are_names_of(cell: Cell, tools: [ToolId], names: [Text]) -> Bool {
+  names.size == tools.size
+    and every index, id in tools { id < cell.tools.size and names[index] == cell.tools[id].name }
+}
+
+// Whether something stops a tool that's attached on the move, or one that's mounted at its end.
+spec fn is_blocked_step(cell: Cell, steps: [Step], index: Int) -> Bool {
+  opaque
+
+  0 <= index < steps.size and any id, tool in cell.tools {
+    (from, to) = (steps[max(index - 1, 0)].pose, steps[index].pose)
+    (is_attached(steps, index, id) and is_tool_blocked(cell, tool, from, to))
+      or (steps[index].attaches.has(id) and is_tool_blocked(cell, tool, to, to))
+  }
+}
+
+spec fn is_tool_blocked(cell: Cell, tool: Tool, from: Pose, to: Pose) -> Bool {
+  any volume in cell.volumes {
+    any tick: Tick {
+      is_some_part_blocked(tool, volume, motion.between(from, to), cell.margin, tick)
+    }
+  }
+}
+
+// Whether these are all the contacts that `tools` have on the move, and no others, earliest first.
+spec fn are_contacts_of(
+  cell: Cell,
+  tools: [ToolId],
+  from: Pose,
+  to: Pose,
+  contacts: [Contact],
+) -> Bool {
+  opaque
+
+  (every contact in contacts { is_contact_among(cell, tools, from, to, contact) })
+    and (every id, tool in cell.tools {
+      if tools.has(id) {
+        every volume in cell.volumes {
+          is_clear_or_listed(tool, volume, motion.between(from, to), cell.margin, contacts)
+        }
+      }
+    })
+    and every index in 1..contacts.size {
+      not (contacts[index].begins < contacts[index - 1].begins)
+    }
+}
+
+spec fn is_contact_among(
+  cell: Cell,
+  tools: [ToolId],
+  from: Pose,
+  to: Pose,
+  contact: Contact,
+) -> Bool {
+  opaque
+
+  any id, tool in cell.tools {
+    tools.has(id) and any volume in cell.volumes {
+      is_contact_of(contact, tool, volume, motion.between(from, to), cell.margin)
+    }
+  }
+}
+
+spec fn is_clear_or_listed(
+  tool: Tool,
+  volume: Volume,
+  motions: [Motion],
+  margin: F64,
+  contacts: [Contact],
+) -> Bool {
+  is_clear_of(tool, volume, motions, margin)
+    or any contact in contacts { is_contact_of(contact, tool, volume, motions, margin) }
+}
+
 // Whether `contact` names the two, and has the earliest start and the least clearance of any part
 // of the tool, on any of the motions.
 spec fn is_contact_of(
@@ -166,6 +303,8 @@ spec fn is_contact_of(
   motions: [Motion],
   margin: F64,
 ) -> Bool {
+  opaque
+
   contact.tool == tool.name and contact.volume == volume.name and any first: Tick {
     identical(contact.begins, encounter.fraction(first))
       and is_some_part_blocked(tool, volume, motions, margin, first)

@@ -40,6 +40,21 @@ test "only the moves that carry a tool through a volume are rejected" {
   expect summary(verdicts[2].contacts) == ["tip post 0.450 0.00"]
 }
 
+test "a tool that isn't attached is neither listed nor checked" {
+  cell = Cell { ..blocked, tools: [tool("mast", [ball([0.0, 0.0, 300.0])])] + blocked.tools }
+  verdicts = check_runbook(cell, [
+    step(0.0, attaches: [0, 1]),
+    step(100.0, detaches: [1]),
+    step(500.0),
+    step(1000.0, attaches: [1], detaches: [0]),
+    step(900.0),
+  ])
+
+  expect verdicts.map(verdict => verdict.tools)
+    == [[], ["mast", "tip"], ["mast"], ["mast"], ["tip"]]
+  expect verdicts.all(verdict => verdict.is_approved())
+}
+
 test "each tool is checked against each volume, and contacts come earliest first" {
   cell = Cell {
     margin: 30.0,
