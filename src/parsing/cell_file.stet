@@ -51,6 +51,8 @@ pub fn parse(source: [u8]) -> Cell fails json.Error {
       and is_cell_of(entries, result)
   }
 
+  claim if succeeds { result.has_distinct_names() }
+
   file = json.decode_strict<CellFile>(source, accepts_non_finite: false)
   Cell {
     margin: file.margin,

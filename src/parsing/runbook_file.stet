@@ -53,7 +53,13 @@ fn Problem.message(self) -> Text {
 pub fn parse(source: Str, tools: [Tool]) -> List<Step> fails Error {
   // Each line that has any words before its comment becomes one step, in order.
   claim if succeeds { are_steps_of(written_steps(lines_of(source)), tools, result) }
-  claim if succeeds { not result.is_empty() and has_distinct_numbers(result) }
+  claim if succeeds {
+    not result.is_empty() and result.all_distinct(step => step.number)
+  }
+
+  claim if succeeds {
+    every step in result { step.attaches.all_distinct(id => id) }
+  }
 
   // A lone CR ends a line too, or a comment could hide the step after it.
   text = source.trim_prefix("\u{feff}").replace("\r\n", "\n").replace("\r", "\n")
@@ -79,7 +85,8 @@ type Reader {
 }
   claim every name, id in @tool_ids { id < @tools.size and @tools[id].name == name }
   claim every step in @steps { @step_numbers.has(step.number) }
-  claim has_distinct_numbers(@steps)
+  claim @steps.all_distinct(step => step.number)
+  claim every step in @steps { step.attaches.all_distinct(id => id) }
 
 fn Reader.new(tools: [Tool]) -> Reader {
   claim identical(result.tools, tools) and result.steps.is_empty()
@@ -126,6 +133,7 @@ fn Reader.add_step(edit self, number: Str, words: [Str]) fails Problem {
   while at < changes.size {
     invariant at <= changes.size and are_changes_of(changes[..at], @tools, step)
     invariant step.number == number and identical(step.pose, pose)
+    invariant step.attaches.all_distinct(id => id)
 
     @change_tool(edit step, changes[at], changes.get(at + 1))
     at += 2
@@ -245,10 +253,4 @@ spec fn names_after(verb: [u8], words: [[u8]]) -> List<List<u8>> {
 spec fn are_named(names: [[u8]], tools: [Tool], ids: [ToolId]) -> Bool {
   ids.size == names.size
     and every index, id in ids { id < tools.size and tools[id].name == names[index] }
-}
-
-spec fn has_distinct_numbers(steps: [Step]) -> Bool {
-  every later, step in steps {
-    every earlier in 0..later { steps[earlier].number != step.number }
-  }
 }

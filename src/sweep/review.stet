@@ -115,7 +115,15 @@ fn find_contacts(cell: Cell, tools: [ToolId], from: Pose, to: Pose) -> List<Cont
 
   motions = motion.between(from, to)
   var contacts = List<Contact>()
+  spec are_distinct = cell.has_distinct_names() and tools.all_distinct(id => id)
   for tools_done, id in tools {
+    invariant if are_distinct { has_distinct_pairs(contacts) }
+    invariant every contact in contacts {
+      any done in tools[..tools_done] {
+        done < cell.tools.size and contact.tool == cell.tools[done].name
+      }
+    }
+
     invariant every contact in contacts { is_contact_among(cell, tools, from, to, contact) }
     invariant every done in tools[..tools_done] {
       every volume in cell.volumes {
@@ -125,6 +133,16 @@ fn find_contacts(cell: Cell, tools: [ToolId], from: Pose, to: Pose) -> List<Cont
     }
 
     for volumes_done, volume in cell.volumes {
+      invariant if are_distinct { has_distinct_pairs(contacts) }
+      invariant every contact in contacts {
+        (any done in tools[..tools_done] {
+          done < cell.tools.size and contact.tool == cell.tools[done].name
+        })
+          or (id < cell.tools.size
+            and contact.tool == cell.tools[id].name
+            and any done in cell.volumes[..volumes_done] { contact.volume == done.name })
+      }
+
       invariant every contact in contacts { is_contact_among(cell, tools, from, to, contact) }
       invariant every done in tools[..tools_done] {
         every other in cell.volumes {
@@ -265,6 +283,13 @@ spec fn are_contacts_of(
     and every index in 1..contacts.size {
       not (contacts[index].begins < contacts[index - 1].begins)
     }
+    and if cell.has_distinct_names() and tools.all_distinct(id => id) {
+      has_distinct_pairs(contacts)
+    }
+}
+
+spec fn has_distinct_pairs(contacts: [Contact]) -> Bool {
+  contacts.all_distinct(contact => (contact.tool, contact.volume))
 }
 
 spec fn is_contact_among(
