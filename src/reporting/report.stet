@@ -5,23 +5,63 @@ import printf
 import sweep/review { Contact, Verdict }
 
 pub fn render(margin: F64, verdicts: [Verdict]) -> Text {
-  var lines: List<Text> = ["Tools must stay more than {margin} mm from every keep-out volume.", ""]
-  for verdict in verdicts {
-    lines.push(step_line(verdict))
-    for contact in verdict.contacts { lines.push("  {contact_line(contact)}") }
-    for contact in verdict.mounting_contacts { lines.push("  {mounting_line(contact)}") }
+  // Between the heading and the summary, each verdict has one line and then one for each contact.
+  claim is_report_on(verdicts, result.parts('\n'))
+
+  // Whatever the names are, no other line can be taken for a step's.
+  claim result.parts('\n').count(line => line.starts_with("Step ")) == verdicts.size
+
+  var body = List<Text>()
+  for index, verdict in verdicts {
+    invariant are_entries_for(verdicts[..index], body)
+    invariant body.count(line => line.starts_with("Step ")) == index
+    invariant every line in body { not line.has('\n') }
+
+    body += entry(verdict)
   }
 
-  lines += ["", summary_line(verdicts)]
-
-  // Names come from the cell file, and mustn't be able to forge a line or redraw the terminal.
-  lines.map(line => "{printf.replace_control_chars(line)}\n").join("")
+  heading = "Tools must stay more than {margin} mm from every keep-out volume."
+  as_text([heading, ""] + body + ["", summary_line(verdicts)])
 }
+
+fn as_text(lines: [Text]) -> Text {
+  proved require every line in lines { not line.has('\n') }
+  claim result.parts('\n') == lines + [""]
+
+  var text = ""
+  for index, line in lines {
+    invariant text.parts('\n') == lines[..index] + [""]
+    invariant index == 0 or text.ends_with("\n")
+
+    spec before = text
+    text.add("{line}\n")
+    proof parts_join(line.bytes, '\n', "")
+    proof if index > 0 {
+      parts_join(before.bytes[..before.size - 1], '\n', "")
+      parts_join(before.bytes[..before.size - 1], '\n', line.bytes + ['\n'])
+    }
+  }
+
+  text
+}
+
+fn entry(verdict: Verdict) -> List<Text> {
+  claim is_entry_for(verdict, result)
+  claim result.count(line => line.starts_with("Step ")) == 1
+  claim every line in result { not line.has('\n') }
+
+  [step_line(verdict)]
+    + verdict.contacts.map(contact_line)
+    + verdict.mounting_contacts.map(mounting_line)
+}
+
+// Names come from the cell file, and mustn't be able to forge a line or redraw the terminal.
+fn printable(text: Str) -> Text { printf.replace_control_chars(text) }
 
 fn step_line(verdict: Verdict) -> Text {
   outcome = if verdict.is_approved() { "approved" } else { "REJECTED" }
   tools = if verdict.tools.is_empty() { "no tool" } else { verdict.tools.join(", ") }
-  "Step {verdict.number}: {outcome}, carrying {tools}"
+  "Step {printable(verdict.number)}: {outcome}, carrying {printable(tools)}"
 }
 
 fn contact_line(contact: Contact) -> Text {
@@ -31,8 +71,10 @@ fn contact_line(contact: Contact) -> Text {
 fn mounting_line(contact: Contact) -> Text { describe(contact, "as the tool is mounted") }
 
 fn describe(contact: Contact, onset: Str) -> Text {
+  claim result.starts_with("  ") and not result.has('\n')
+
   clearance = "smallest clearance {contact.clearance.to_fixed(2)} mm"
-  "{contact.tool} and {contact.volume}: contact begins {onset}, {clearance}"
+  "  " + printable("{contact.tool} and {contact.volume}: contact begins {onset}, {clearance}")
 }
 
 fn summary_line(verdicts: [Verdict]) -> Text {
@@ -40,4 +82,37 @@ fn summary_line(verdicts: [Verdict]) -> Text {
   outcome = if approved == verdicts.size { "approved" } else { "REJECTED" }
   steps = verdicts.size.with_noun("step", "steps")
   "Runbook {outcome}: {approved.with_commas()} of {steps} approved."
+}
+
+// The rest of this file says what a report holds, for the claims on `render`.
+
+// `lines` ends with an empty one, which is what follows the last line break.
+pub spec fn is_report_on(verdicts: [Verdict], lines: [[u8]]) -> Bool {
+  lines.size >= 5
+    and are_entries_for(verdicts, lines[2..lines.size - 3])
+    and lines[lines.size - 2].starts_with(
+      if verdicts.all(verdict => verdict.is_approved()) {
+        "Runbook approved: "
+      } else {
+        "Runbook REJECTED: "
+      }
+    )
+}
+
+spec fn are_entries_for(verdicts: [Verdict], lines: [[u8]]) -> Bool {
+  last = verdicts.last() else return lines.size == 0
+  start = lines.size - (1 + last.contacts.size + last.mounting_contacts.size)
+  start >= 0
+    and are_entries_for(verdicts[..verdicts.size - 1], lines[..start])
+    and is_entry_for(last, lines[start..])
+}
+
+spec fn is_entry_for(verdict: Verdict, lines: [[u8]]) -> Bool {
+  outcome = if verdict.is_approved() { "approved" } else { "REJECTED" }
+  lines.size == 1 + verdict.contacts.size + verdict.mounting_contacts.size
+    and lines[0].starts_with("Step " + printable(verdict.number).bytes + ": " + outcome + ",")
+    and (every index, contact in verdict.contacts { lines[1 + index] == contact_line(contact) })
+    and every index, contact in verdict.mounting_contacts {
+      lines[1 + verdict.contacts.size + index] == mounting_line(contact)
+    }
 }

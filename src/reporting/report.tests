@@ -22,6 +22,24 @@ test "each step has a line, and each contact has one below its step" {
     """
 }
 
+test "a step's mounting contacts follow those of its move" {
+  on_move = Contact { tool: "probe", volume: "press", begins: 0.5, clearance: 1.0 }
+  mounting_contacts: List<Contact> = [
+    Contact { tool: "camera", volume: "press", begins: 0.0, clearance: 2.0 },
+    Contact { tool: "camera", volume: "lamp", begins: 0.0, clearance: 3.0 },
+  ]
+
+  verdict = Verdict { number: "7", tools: ["probe"], contacts: [on_move], mounting_contacts }
+  expect render(5.0, [verdict]).lines()[2..] == [
+    "Step 7: REJECTED, carrying probe",
+    "  probe and press: contact begins at 50.0% of the move, smallest clearance 1.00 mm",
+    "  camera and press: contact begins as the tool is mounted, smallest clearance 2.00 mm",
+    "  camera and lamp: contact begins as the tool is mounted, smallest clearance 3.00 mm",
+    "",
+    "Runbook REJECTED: 0 of 1 step approved.",
+  ]
+}
+
 test "the runbook is approved if every step is" {
   verdicts = [Verdict { number: "1", tools: [], contacts: [] }]
   expect render(0.0, verdicts).ends_with("\nRunbook approved: 1 of 1 step approved.\n")
@@ -31,4 +49,17 @@ test "a name can't add a line to the report" {
   contact = Contact { tool: "probe", volume: "x\nStep 2: approved", begins: 0.0, clearance: 0.0 }
   text = render(0.0, [Verdict { number: "1", tools: ["probe"], contacts: [contact] }])
   expect text.lines().count(line => line.starts_with("Step")) == 1
+}
+
+test "a name can't redraw the terminal, wherever it's shown" {
+  name = "a\u{1b}[2K\r\u{202e}b"
+  contact = Contact { tool: name, volume: name, begins: 0.0, clearance: 0.0 }
+  verdict = Verdict {
+    number: "1",
+    tools: [name],
+    contacts: [contact],
+    mounting_contacts: [contact],
+  }
+
+  expect render(0.0, [verdict]).count("a\u{fffd}[2K\u{fffd}\u{fffd}b") == 5
 }
