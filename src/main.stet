@@ -38,11 +38,25 @@ fn read_steps(path: Path, cell: Cell) -> List<Step> {
 
 // Prints the report, and returns whether every step is approved.
 fn run(options: Options) -> Bool {
+  // What's checked is what the two files hold, and the report and the answer both come from that.
   claim if succeeds {
-    any review.check_runbook(_, _) returned verdicts {
-      result == verdicts.all(verdict => verdict.is_approved())
+    any io.read(cell_path, _) returned cell_source {
+      any io.read_text(runbook_path, _) returned runbook_source {
+        cell_path == options.cell.path()
+          and runbook_path == options.runbook.path()
+          and cell_file.parse(cell_source) returns cell
+          and runbook_file.parse(runbook_source, cell.tools) returns steps
+          and any review.check_runbook(checked_cell, checked_steps) returned verdicts {
+            identical(checked_cell, cell)
+              and identical(checked_steps, steps)
+              and io.printed() == report.render(cell.margin, verdicts).bytes
+              and result == verdicts.all(verdict => verdict.is_approved())
+          }
+      }
     }
   }
+
+  claim if fails :bad_input(_) { io.write_stdout never called }
 
   cell = read_cell(options.cell.path())
   verdicts = review.check_runbook(cell, read_steps(options.runbook.path(), cell))
@@ -59,6 +73,21 @@ fn report_error(exit_code: u8, message: Str) -> u8 {
 }
 
 fn main() -> u8 {
+  // The files are those on the command line, and they're checked once.
+  claim before run(options) {
+    any cli.read<Options>(_, _, _, _, _) returned given { identical(options, given) }
+  }
+
+  claim run.calls.size <= 1
+
+  // The exit code is 0 just when every step is approved, and 1 just when one is rejected.
+  claim (result == 0) == (run returned true)
+  claim (result == 1) == (run returned false)
+
+  // Only --help can end the program early, and nothing else is printed on standard output.
+  claim never uses Exit except [cli.read]
+  claim never uses Stdout except [cli.read, cli.report, run]
+
   options = cli.read<Options>("armcheck") catch e { return cli.report(e) }
   is_approved = run(options) catch failure {
     return match failure {

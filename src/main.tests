@@ -50,6 +50,14 @@ test "input that can't be used gives exit code 2, and no report" with scenarios 
   })
 }
 
+test "a runbook that isn't UTF-8 is refused, and not read in part" with scenarios {
+  with_files("", example_cell, () => {
+    write_file("runbook", concat(["1 at 0 0 0 rpy 0 0 0 # 90", [0xb0], "\n2 attach probe\n"]))
+    result = run_command("runbook cell")
+    expect result.exit_code == 2 and result.stdout.is_empty()
+  })
+}
+
 test "a report that's lost doesn't pass the runbook" with scenarios {
   with_files("1 at 0 0 0 rpy 0 0 0", example_cell, () => {
     process = start_command("runbook cell")
