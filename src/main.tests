@@ -1,5 +1,7 @@
 // These tests run the real main on a simulated machine.
+import random
 import server/scenarios { CommandResult, run_command, start_command, write_file }
+import ./plain_sweep
 
 const example_cell: Str = embed "../examples/cell.json"
 const example_runbook: Str = embed "../examples/inspection.runbook"
@@ -130,4 +132,57 @@ test "a runbook can't end by mounting a tool inside a volume" with scenarios {
       "  low and wall: contact begins as the tool is mounted, smallest clearance 0.00 mm",
     ]
   })
+}
+
+const samples = 200
+
+// Checks `contacts` against the clearance of each of `tools` at evenly spaced poses of the move.
+fn expect_contacts(
+  cell: plain_sweep.Cell,
+  tools: [Text],
+  move: plain_sweep.Move,
+  contacts: [review.Contact],
+) {
+  expect contacts.all(contact => tools.has(contact.tool))
+  for tool_name in tools {
+    tool = cell.tools[tool_name]
+    for volume_name, volume in cell.volumes {
+      found =
+        contacts.first_where(contact => contact.tool == tool_name and contact.volume == volume_name)
+      var least = F64.infinity()
+      for sample in 0..=samples {
+        fraction = F64(sample) / F64(samples)
+        clearance = move.clearance_at(fraction, tool, volume)
+        if fraction < (found?.begins else 2.0) { expect clearance > cell.margin }
+        least = min(least, clearance)
+      }
+
+      contact = found else continue
+      between_samples = move.max_travel(tool) / F64(2 * samples)
+      expect move.clearance_at(contact.begins, tool, volume) <= cell.margin + 0.002
+      expect least - between_samples - 0.002 <= contact.clearance <= least + 0.002
+    }
+  }
+}
+
+test "the verdicts on random files match a plain model of the sweep" (seed: u32) {
+  var rng = random.new(seed)
+  model = plain_sweep.random_cell(edit rng)
+  places = List.filled_by(5, _ => plain_sweep.random_place(edit rng, 400))
+  changes = ["attach camera", "attach probe", "detach camera", "detach probe attach camera", ""]
+  carried: List<List<Text>> = [[], ["camera"], ["camera", "probe"], ["probe"], ["camera"]]
+  mounted: List<List<Text>> = [["camera"], ["probe"], [], ["camera"], []]
+  var runbook = ""
+  for index, place in places {
+    runbook.add("{index} {place.in_runbook()} {changes[index]}\n")
+  }
+
+  cell = cell_file.parse(model.json())
+  verdicts = review.check_runbook(cell, runbook_file.parse(runbook, cell.tools))
+  expect verdicts.map(verdict => verdict.tools) == carried
+  for index, verdict in verdicts {
+    (from, to) = (places[max(index - 1, 0)], places[index])
+    expect_contacts(model, carried[index], plain_sweep.Move(from, to), verdict.contacts)
+    expect_contacts(model, mounted[index], plain_sweep.Move(to, to), verdict.mounting_contacts)
+  }
 }

@@ -1,0 +1,168 @@
+// A slow, plain model of a cell and of a move, written from README.md. It has no quaternions, and
+// shares no geometry with the program. Its distances are exact, but one of the two solids has to be
+// a sphere.
+import math { pi, tau }
+import random { Rng }
+import vectors { vec3 }
+
+type Vector = vectors.Vec3<F64>
+
+const axes: [Vector; 3] = [vec3(1.0, 0.0, 0.0), vec3(0.0, 1.0, 0.0), vec3(0.0, 0.0, 1.0)]
+
+// Rodrigues' formula.
+fn spun(point: Vector, axis: Vector, angle: F64) -> Vector {
+  along = axis * axis.dot(point)
+  along + (point - along) * angle.cos() + axis.cross(point) * angle.sin()
+}
+
+// A position and an orientation as they're written, with the directions of its own three axes.
+pub type Place { at: Vector, rpy: Vector, own_axes: List<Vector> }
+
+fn Place.new(at: Vector, rpy: Vector) -> Place {
+  own_axes = axes.map(axis => {
+    rolled = spun(axis, axes[0], rpy.x.to_radians())
+    spun(spun(rolled, axes[1], rpy.y.to_radians()), axes[2], rpy.z.to_radians())
+  })
+
+  Place { at, rpy, own_axes }
+}
+
+fn Place.turned(self, v: Vector) -> Vector {
+  @own_axes[0] * v.x + @own_axes[1] * v.y + @own_axes[2] * v.z
+}
+
+fn Place.unturned(self, v: Vector) -> Vector {
+  vec3(@own_axes[0].dot(v), @own_axes[1].dot(v), @own_axes[2].dot(v))
+}
+
+fn Place.outward(self, point: Vector) -> Vector { @turned(point) + @at }
+fn Place.inward(self, point: Vector) -> Vector { @unturned(point - @at) }
+
+type Form = box | cylinder | sphere
+
+// A round body's radius is `half.x`, and a cylinder's length is twice `half.z`.
+pub type Body { form: Form, half: Vector, place: Place }
+
+fn Body.distance_to(self, point: Vector) -> F64 {
+  local = @place.inward(point)
+  beyond = match @form {
+    :box => local.abs() - @half
+    :cylinder => vec3(local.x.hypot(local.y) - @half.x, 0.0, local.z.abs() - @half.z)
+    :sphere => vec3(local.length() - @half.x, 0.0, 0.0)
+  }
+
+  beyond.max(Vector.zero()).length()
+}
+
+pub data Tool { mount: Place, parts: List<Body> }
+
+// `angles` has one for each way around that the controller might take.
+pub type Move { from: Place, to: Place, axis: Vector, angles: List<F64> }
+
+pub fn Move.new(from: Place, to: Place) -> Move {
+  var sine = Vector.zero(), cosine = -0.5, unmoved = Vector.zero()
+  for axis in axes {
+    image = to.turned(from.unturned(axis))
+    sine += axis.cross(image) * 0.5
+    cosine += axis.dot(image) * 0.5
+    if (axis + image).length() > unmoved.length() { unmoved = axis + image }
+  }
+
+  angle = sine.length().atan2(cosine)
+  axis = (if sine.length() > 1e-7 { sine } else { unmoved }).normalize_or_zero()
+  is_half_turn = pi - angle <= F64(0.01).to_radians()
+  Move { from, to, axis, angles: if is_half_turn { [angle, angle - tau] } else { [angle] } }
+}
+
+pub fn Move.clearance_at(self, fraction: F64, tool: Tool, volume: Body) -> F64 {
+  flange = @from.at.mix(@to.at, fraction)
+  var least = F64.infinity()
+  for angle in @angles {
+    for part in tool.parts {
+      gap = if part.form is :sphere {
+        center = spun(@from.turned(tool.mount.outward(part.place.at)), @axis, angle * fraction)
+        volume.distance_to(flange + center) - part.half.x
+      } else {
+        center = @from.unturned(spun(volume.place.at - flange, @axis, -angle * fraction))
+        part.distance_to(tool.mount.inward(center)) - volume.half.x
+      }
+
+      least = min(least, max(gap, 0.0))
+    }
+  }
+
+  least
+}
+
+// No point of the tool goes farther than this on the whole move.
+pub fn Move.max_travel(self, tool: Tool) -> F64 {
+  reaches = tool.parts.map(part => tool.mount.outward(part.place.at).length() + part.half.length())
+  (@to.at - @from.at).length() + @angles[0] * 1.001 * (reaches.max() else 0.0)
+}
+
+fn random_vector(edit rng: Rng, low: Int, high: Int) -> Vector {
+  vec3(F64(rng.between(low, high)), F64(rng.between(low, high)), F64(rng.between(low, high)))
+}
+
+// Half of these have only right angles, so that half turns are common.
+pub fn random_place(edit rng: Rng, reach: Int) -> Place {
+  rpy = if rng.chance(0.5) {
+    random_vector(edit rng, -4, 4) * 90.0
+  } else {
+    random_vector(edit rng, -360, 360)
+  }
+
+  Place(random_vector(edit rng, -reach, reach), rpy)
+}
+
+pub fn random_body(edit rng: Rng, is_sphere: Bool, reach: Int) -> Body {
+  form = if is_sphere { Form.sphere } else { Form.all[rng.below(3)] }
+  Body { form, half: random_vector(edit rng, 1, 120), place: random_place(edit rng, reach) }
+}
+
+fn json_of(v: Vector) -> Text { "[{v.x}, {v.y}, {v.z}]" }
+
+fn Place.json_fields(self) -> Text { "\"at\": {json_of(@at)}, \"rpy\": {json_of(@rpy)}" }
+
+pub fn Place.in_runbook(self) -> Text {
+  "at {@at.x} {@at.y} {@at.z} rpy {@rpy.x} {@rpy.y} {@rpy.z}"
+}
+
+fn Body.json(self) -> Text {
+  fields = match @form {
+    :box => "\"size\": {json_of(@half * 2.0)}, {@place.json_fields()}"
+    :cylinder => "\"radius\": {@half.x}, \"length\": {@half.z * 2.0}, {@place.json_fields()}"
+    :sphere => "\"radius\": {@half.x}, \"at\": {json_of(@place.at)}"
+  }
+
+  "\{\"shape\": \"{@form.name}\", {fields}}"
+}
+
+fn Tool.json(self) -> Text {
+  parts = @parts.map(part => part.json()).join(", ")
+  "\{\"mount\": \{{@mount.json_fields()}}, \"parts\": [{parts}]}"
+}
+
+pub data Cell { margin: F64, volumes: Map<Text, Body>, tools: Map<Text, Tool> }
+
+pub fn Cell.json(self) -> Text {
+  volumes = @volumes.map((name, volume) => "\"{name}\": {volume.json()}").join(", ")
+  tools = @tools.map((name, tool) => "\"{name}\": {tool.json()}").join(", ")
+  "\{\"margin\": {@margin}, \"volumes\": \{{volumes}}, \"tools\": \{{tools}}}"
+}
+
+pub fn random_cell(edit rng: Rng) -> Cell {
+  has_round_tools = rng.chance(0.5)
+  var cell = Cell { margin: F64(rng.below(3)) * 60.0, volumes: Map(), tools: Map() }
+  for name in ["press", "lamp"] {
+    cell.volumes[name] = random_body(edit rng, not has_round_tools, 400)
+  }
+
+  for name in ["probe", "camera"] {
+    var parts = List<Body>()
+    for _ in 0..rng.between(1, 3) { parts.push(random_body(edit rng, has_round_tools, 200)) }
+    cell.tools[name] = Tool { mount: random_place(edit rng, 150), parts }
+  }
+
+  cell
+}
