@@ -20,6 +20,7 @@ test "position and orientation change at an even rate" {
 test "a turn goes the shorter way around" {
   expect is_same_pose(between(yawed(170.0), yawed(-170.0))[0].pose_at(0.5), yawed(180.0))
   expect is_same_pose(between(yawed(0.0), yawed(340.0))[0].pose_at(0.5), yawed(-10.0))
+  expect is_same_pose(between(yawed(0.0), yawed(360.0))[0].pose_at(0.5), yawed(0.0))
 }
 
 test "a half turn may go either way" {
@@ -28,6 +29,8 @@ test "a half turn may go either way" {
   expect motions.any(motion => is_same_pose(motion.pose_at(0.5), yawed(-90.0)))
   expect between(yawed(0.0), yawed(179.995)).size == 2
   expect between(yawed(0.0), yawed(179.98)).size == 1
+  expect between(yawed(0.0), yawed(each(179.9901, 180.0099))).size == 2
+  expect between(yawed(0.0), yawed(each(179.9899, 180.0101))).size == 1
 }
 
 test "a motion joins its two poses, as spherical interpolation does" (seed: u32) {

@@ -54,6 +54,19 @@ test "the bounds meet, and agree with the plain measure" (seed: u32) {
   }
 }
 
+// Approvals rest on a search that stops early, which `between` never does.
+test "a hull's lower bound holds however early the search stops" (seed: u32) {
+  var rng = random.new(seed)
+  first = plain.random_solid(edit rng, 900.0, 600.0)
+  last = Solid { ..first, pose: plain.random_pose(edit rng, 600.0) }
+  obstacle = plain.random_solid(edit rng, 900.0, 600.0)
+  nearer_end = min(plain.distance(first, obstacle, 200), plain.distance(last, obstacle, 200))
+  full = from_hull(first, last, obstacle, F64.infinity())
+  for enough in [0.0, 25.0, full.at_most * 0.9] {
+    expect from_hull(first, last, obstacle, enough).at_least <= min(nearer_end, full.at_most) + 1e-7
+  }
+}
+
 test "the distance to a sphere is what the closed formula gives" (seed: u32) {
   var rng = random.new(seed)
   solid = plain.random_solid(edit rng, 2_000.0, 500.0)

@@ -99,6 +99,29 @@ test "a span's bound holds all through it" (seed: u32) {
   }
 }
 
+// Random solids seldom only just meet, so this one is placed to touch the part at a known pose.
+test "a volume that a part touches on its way is never missed" (seed: u32) {
+  var rng = random.new(seed)
+  (size, reach) = each((1.0, 500.0), (900.0, 500.0), (10.0, 100_000.0))
+  motion = motion.between(plain.random_pose(edit rng, reach), plain.random_pose(edit rng, reach))[0]
+  part = plain.random_solid(edit rng, size, reach)
+  tick = rng.between(0, last_tick)
+  placed = part.placed(motion.pose_at(fraction(tick)))
+  var volume = plain.random_solid(edit rng, size, reach)
+  volume.pose.at += plain.closest_point(placed, volume.pose.at)
+    - plain.closest_point(volume, placed.pose.at)
+
+  touching = Encounter { motion, part, volume }
+  expect touching.first_contact(0.0) is some(first) and first <= tick
+  expect touching.smallest_clearance() <= 0.002
+  for halvings in 0..8 {
+    (from, to) =
+      (max(tick - (last_tick >> halvings), 0), min(tick + (last_tick >> halvings), last_tick))
+    expect touching.bound_from_cell(from, to, 0.0) <= 0.0
+    expect touching.bound_from_flange(from, to, 0.0) <= 0.0
+  }
+}
+
 test "the smallest clearance may be at either end or between them" {
   tip = ball(10.0, [0.0; 3])
   for x in [-30.0, 1030.0] {
