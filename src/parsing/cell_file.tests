@@ -59,6 +59,54 @@ test "a number that's out of range is refused" {
   expect problem("7", "-7") == "volumes.roof post.radius: must be above 0, and at most 1000000"
 }
 
+test "each size has to be above 0, and at most 1000000" {
+  (right, field, path) = each(
+    (`"size": [1`, `"size": [`, "volumes.press.size"),
+    (`"radius": 7`, `"radius": `, "volumes.roof post.radius"),
+    (`"length": 8`, `"length": `, "volumes.roof post.length"),
+    (`"radius": 2.5`, `"radius": `, "tools.probe.parts[0].radius"),
+  )
+
+  expect problem(right, field + each("0", "-1", "1000000.1")).starts_with("{path}: must ")
+  expect problem(right, field + each("0.001", "1000000")) == "nothing"
+}
+
+test "the margin, and each position and angle, is at most 1000000" {
+  expect problem("25", "1000000") == "nothing"
+  expect problem("25", "1000000.1") == "margin: must be from 0 to 1000000"
+  right = each(
+    "[4, 5, 6]",
+    "[0, 0, 30]",
+    "[9, 0, 0]",
+    "[5, 0, 0]",
+    "[0, 0, 50]",
+    "[0, 45, 0]",
+    "[0, 0, -600]",
+  )
+  expect problem(right, "[-1000000, 0, 1000000]") == "nothing"
+  expect problem(right, each("[-1000000.1, 0, 0]", "[0, 1000000.1, 0]"))
+    .ends_with(": must each be from -1000000 to 1000000")
+}
+
+// A default for any of these would leave a solid out, or put it in the wrong place.
+test "only rpy may be left out" {
+  (field, path) = each(
+    (`"shape": "box", `, "volumes.press.shape"),
+    (`"size": [1, 2, 3], `, "volumes.press.size"),
+    (`"radius": 7, `, "volumes.roof post.radius"),
+    (`"length": 8, `, "volumes.roof post.length"),
+    (`"at": [9, 0, 0], `, "volumes.roof post.at"),
+    (`"mount": {"at": [0, 0, 50], "rpy": [0, 45, 0]},`, "tools.probe.mount"),
+    (`"at": [0, 0, 50], `, "tools.probe.mount.at"),
+    (`"radius": 2.5, `, "tools.probe.parts[0].radius"),
+    (`, "at": [0, 0, -600]`, "tools.probe.parts[0].at"),
+  )
+
+  expect problem(field, "") == "{path}: is needed"
+  expect problem(sample, `{"margin": 1, "tools": {}}`) == "volumes: is needed"
+  expect problem(sample, `{"margin": 1, "volumes": {}}`) == "tools: is needed"
+}
+
 test "anything that's missing is refused" {
   expect problem(`"margin": 25,`, "") == "margin: is needed"
   expect problem(`"at": [4, 5, 6],`, "") == "volumes.press.at: is needed"
@@ -71,6 +119,7 @@ test "a name that's repeated, misspelled or unusable is refused" {
   expect problem("roof post", "press") == "volumes.press: appears twice"
   expect problem("roof post", " ") == "volumes. : its name can't be blank"
   expect problem("probe", "long probe") == "tools.long probe: its name must be one word, without #"
+  expect problem("probe", each("", "probe#2")).ends_with("its name must be one word, without #")
   expect problem("box", "cone") == "volumes.press.shape: must be box, cylinder or sphere"
   expect problem("rpy", "ryp").contains("ryp isn't allowed here. Did you mean rpy?")
 }

@@ -105,6 +105,12 @@ test "a line that isn't wholly understood is refused" {
   expect problem("2 attach") == "line 2: 'attach' and 'detach' need a tool's name"
 }
 
+test "a step number has only digits, letters and dots, and begins with a digit" {
+  word = each("2,", "2:", "2-1", "-2", ".5", "a2", "2é", "2\u{1b}")
+  expect problem("{word} detach probe") == "line 2: expected a step number, but found '{word}'"
+  expect problem("{each("0", "9", "01", "1.", "2.B.iv")} detach probe") == "nothing"
+}
+
 test "a number has to be finite and in range" {
   word = each("1,5", "NaN", "inf", "1e999", "-1000000.1")
   expect problem(each("2 at 0 {word} 0 rpy 0 0 0", "2 at 0 0 0 rpy 0 0 {word}"))
