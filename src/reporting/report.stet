@@ -60,8 +60,13 @@ fn printable(text: Str) -> Text { printf.replace_control_chars(text) }
 
 fn step_line(verdict: Verdict) -> Text {
   outcome = if verdict.is_approved() { "approved" } else { "REJECTED" }
-  tools = if verdict.tools.is_empty() { "no tool" } else { verdict.tools.join(", ") }
-  "Step {printable(verdict.number)}: {outcome}, carrying {printable(tools)}"
+  "Step {printable(verdict.number)}: {outcome}, carrying {printable(tool_list(verdict.tools))}"
+}
+
+fn tool_list(names: [Text]) -> Text {
+  claim if not names.is_empty() { result == names.join(", ") }
+
+  if names.is_empty() { "no tool" } else { names.join(", ") }
 }
 
 fn contact_line(contact: Contact) -> Text {
@@ -110,7 +115,13 @@ spec fn are_entries_for(verdicts: [Verdict], lines: [[u8]]) -> Bool {
 spec fn is_entry_for(verdict: Verdict, lines: [[u8]]) -> Bool {
   outcome = if verdict.is_approved() { "approved" } else { "REJECTED" }
   lines.size == 1 + verdict.contacts.size + verdict.mounting_contacts.size
-    and lines[0].starts_with("Step " + printable(verdict.number).bytes + ": " + outcome + ",")
+    and lines[0]
+      == "Step "
+        + printable(verdict.number).bytes
+        + ": "
+        + outcome
+        + ", carrying "
+        + printable(tool_list(verdict.tools)).bytes
     and (every index, contact in verdict.contacts { lines[1 + index] == contact_line(contact) })
     and every index, contact in verdict.mounting_contacts {
       lines[1 + verdict.contacts.size + index] == mounting_line(contact)

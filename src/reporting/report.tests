@@ -40,6 +40,11 @@ test "a step's mounting contacts follow those of its move" {
   ]
 }
 
+test "a step's line names every tool that's carried" {
+  verdict = Verdict { number: "1", tools: ["probe", "camera", "grinder"], contacts: [] }
+  expect render(0.0, [verdict]).lines()[2] == "Step 1: approved, carrying probe, camera, grinder"
+}
+
 test "the runbook is approved if every step is" {
   verdicts = [Verdict { number: "1", tools: [], contacts: [] }]
   expect render(0.0, verdicts).ends_with("\nRunbook approved: 1 of 1 step approved.\n")
