@@ -61,7 +61,9 @@ fn Encounter.is_span_clear(self, from: Tick, to: Tick, margin: F64) -> Bool {
 // Whether the stretch from `tick` to the next one is inside a span that's clear.
 internal spec fn Encounter.is_cleared(self, tick: Int, margin: F64) -> Bool {
   any from: Tick {
-    any to: Tick { from <= tick < to and @is_span_clear(from, to, margin) }
+    any to: Tick {
+      from <= tick < to and @clearance_bound(from, to, margin) > margin
+    }
   }
 }
 
@@ -69,7 +71,8 @@ internal spec fn Encounter.is_cleared(self, tick: Int, margin: F64) -> Bool {
 // outside the margin there, or not even the way to the next tick can be shown to be clear.
 internal spec fn Encounter.is_blocked(self, tick: Tick, margin: F64) -> Bool {
   tick < last_tick
-    and (@clearance_at(tick) <= margin + 0.001 or not @is_span_clear(tick, tick + 1, margin))
+    and (@clearance_at(tick) <= margin + 0.001
+      or not (@clearance_bound(tick, tick + 1, margin) > margin))
 }
 
 // Returns where the part first comes within `margin` of the volume, or none if it never does.
