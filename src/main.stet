@@ -56,6 +56,13 @@ fn run(options: Options) -> Bool {
     }
   }
 
+  // It only gives up for a reason, and prints no report on files that it can't use.
+  claim (fails :bad_input(_))
+    == (io.read failed _
+      or io.read_text failed _
+      or cell_file.parse failed _
+      or runbook_file.parse failed _)
+  claim (fails :write_failed(_)) == (io.write_stdout failed _)
   claim if fails :bad_input(_) { io.write_stdout never called }
 
   cell = read_cell(options.cell.path())
@@ -78,11 +85,14 @@ fn main() -> u8 {
     any cli.read<Options>(_, _, _, _, _) returned given { identical(options, given) }
   }
 
-  claim run.calls.size <= 1
+  claim cli.read<Options> called
+  claim run.calls.size == if cli.read<Options> returned _ { 1 } else { 0 }
 
   // The exit code is 0 just when every step is approved, and 1 just when one is rejected.
   claim (result == 0) == (run returned true)
   claim (result == 1) == (run returned false)
+  claim (result == 3) == (run failed :write_failed(_))
+  claim result <= 3
 
   // Only --help can end the program early, and nothing else is printed on standard output.
   claim never uses Exit except [cli.read]
