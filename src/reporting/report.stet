@@ -94,6 +94,7 @@ fn summary_line(verdicts: [Verdict]) -> Text {
 // `lines` ends with an empty one, which is what follows the last line break.
 pub spec fn is_report_on(verdicts: [Verdict], lines: [[u8]]) -> Bool {
   lines.size >= 5
+    and lines[lines.size - 1] == ""
     and are_entries_for(verdicts, lines[2..lines.size - 3])
     and lines[lines.size - 2].starts_with(
       if verdicts.all(verdict => verdict.is_approved()) {
