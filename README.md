@@ -70,7 +70,6 @@ true ones. So it's the tests that show that an approved move is really clear, an
 is approved. They use cases worked out by hand, volumes that are put in a tool's way, and random
 files against a plain model that shares no geometry with the program (src/plain_sweep.tests).
 
-**These are only tested too:** that well-formed files are accepted, that a misspelled, repeated or
-missing field or an impossible tool change is refused, the wording of the report and of errors, and
-that a run finishes in good time. The ranges of numbers are checked at run time, as the files are
-read.
+**These are only tested too:** that well-formed files are accepted, that the mistakes listed in
+NOTES.md and a missing field are refused, the wording of the report and of errors, and that a run
+finishes in good time. The ranges of numbers are checked at run time, as the files are read.
