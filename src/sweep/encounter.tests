@@ -56,6 +56,21 @@ test "sliding along a wall is clear just outside the margin, but not at it" {
   expect slide.first_contact(25.0) == 0
 }
 
+// The tip starts 0.0005 mm outside the wall's margin and swings away from it. It's only back there
+// after 120 of its 160 degrees.
+test "a near miss isn't taken for the start of a later contact" {
+  wall = block([5000.0, 100.0, 500.0], [0.0, 164.9995, 0.0])
+  tip = ball(10.0, [F64(187_500).sqrt(), 250.0, 0.0])
+  swing = moving_to(pose([0.0; 3], [0.0, 0.0, 160.0]), tip, wall)
+  expect swing.first_contact(25.0) is some(tick) and fraction(tick).is_near(0.75, 0.0001)
+}
+
+test "a shallow approach is followed all the way to the margin" {
+  wall = block([5000.0, 100.0, 500.0], [0.0, 85.1, 0.0])
+  drift = moving_to(pose([1000.0, 0.2, 0.0]), ball(10.0, [0.0; 3]), wall)
+  expect drift.has_contact_at(25.0, 0.5)
+}
+
 test "a contact at the very end counts, and so does one without any motion" {
   (tip, post) = (ball(10.0, [0.0; 3]), ball(10.0, [100.0, 0.0, 0.0]))
   expect moving_to(pose([80.0, 0.0, 0.0]), tip, post).has_contact_at(0.0, 1.0)
