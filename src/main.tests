@@ -159,7 +159,7 @@ fn expect_contacts(
 
       contact = found else continue
       between_samples = move.max_travel(tool) / F64(2 * samples)
-      expect move.clearance_at(contact.begins, tool, volume) <= cell.margin + 0.002
+      expect move.clearance_at(contact.begins, tool, volume) <= cell.margin + 0.00002
       expect least - between_samples - 0.002 <= contact.clearance <= least + 0.002
     }
   }

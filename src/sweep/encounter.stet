@@ -67,11 +67,11 @@ internal spec fn Encounter.is_cleared(self, tick: Int, margin: F64) -> Bool {
   }
 }
 
-// Whether there's a reason to stop at `tick`: the part is no more than a thousandth of a millimeter
-// outside the margin there, or not even the way to the next tick can be shown to be clear.
+// Whether there's a reason to stop at `tick`: the part is no more than 0.00002 mm outside the
+// margin there, or not even the way to the next tick can be shown to be clear.
 internal spec fn Encounter.is_blocked(self, tick: Tick, margin: F64) -> Bool {
   tick < last_tick
-    and (@clearance_at(tick) <= margin + 0.001
+    and (@clearance_at(tick) <= margin + 0.00002
       or not (@clearance_bound(tick, tick + 1, margin) > margin))
 }
 

@@ -96,7 +96,7 @@ test "no sampled pose is inside the margin before the first contact" (seed: u32)
   encounter = random_encounter(edit rng)
   margin = each(0.0, 120.0)
   contact = encounter.first_contact(margin)
-  if contact is some(tick) { expect encounter.clearance_at(tick) <= margin + 0.002 }
+  if contact is some(tick) { expect encounter.clearance_at(tick) <= margin + 0.00002 }
   if contact == 0 { return }
   for sample in 0..=100 {
     expect encounter.plain_clearance((contact else last_tick) * sample / 100) > margin
