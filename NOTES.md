@@ -10,8 +10,8 @@ Each has the answer that the program gives today.
 - **Does "contact" mean touching the volume, or entering its margin?** Entering its margin, since
   that's what rejects a move.
 - **Is a tool exactly at the margin clear?** No. Rounding can't tell that from a tool just inside
-  it, so the program takes the safe side. A move that's clear by about 0.001 mm or less may be
-  rejected too, or by a few times that with shapes that are tens of meters long.
+  it, so the program takes the safe side. A tool within 0.00002 mm of the margin may count as at
+  it. That grows to about 0.001 mm with shapes that are 50 m long, and 0.01 mm at a kilometer.
 - **Can mounting a tool get a step rejected?** Yes. The tool isn't checked on the move to that step,
   but it is checked where it's mounted. Otherwise a runbook could end with a tool inside a volume,
   and be approved.

@@ -9,7 +9,7 @@ import model/solids { Solid, Vector }
 internal data Bounds { at_least: F64, at_most: F64 }
 
 // The search stops once its bounds are this close, in millimeters.
-const precision = 0.00001
+internal const precision = 0.00001
 
 // Curved surfaces take a few dozen rounds. If rounding stalls the search, its bounds still hold.
 const max_rounds = 100

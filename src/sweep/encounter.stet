@@ -10,8 +10,12 @@ import ./distance
 internal const last_tick = 1 << 40
 internal type Tick = Int where 0 <= it <= last_tick
 
-// A search stops refining once it's this close to its answer, in millimeters.
-const tolerance = 0.001
+// A part that's this close to the margin has reached it, in millimeters. It's as fine as distances
+// allow, since on a shallow approach even a little more puts a contact much too early in the move.
+const contact_tolerance = 2.0 * distance.precision
+
+// The search for the smallest clearance stops once it's this close to its answer, in millimeters.
+const clearance_tolerance = 0.001
 
 // Bounds give up this much for rounding, which is about 1e-9 mm at the largest coordinates.
 const rounding_allowance = 0.000001
@@ -89,7 +93,7 @@ internal fn Encounter.first_contact(self, margin: F64) -> Tick? {
     if @is_span_clear(reached, next, margin) {
       reached = next
       stride = min(stride * 2, last_tick)
-    } else if stride == 1 or @clearance_at(reached) <= margin + tolerance {
+    } else if stride == 1 or @clearance_at(reached) <= margin + contact_tolerance {
       return reached
     } else {
       stride /= 2
@@ -112,12 +116,12 @@ internal fn Encounter.smallest_clearance(self) -> F64 {
 
   var smallest = min(@clearance_at(0), @clearance_at(last_tick))
   var spans = Heap.of([Span { from: 0, to: last_tick, bound: 0.0 }], has_lower_bound)
-  while spans.pop(has_lower_bound) is some(span) and span.bound < smallest - tolerance {
+  while spans.pop(has_lower_bound) is some(span) and span.bound < smallest - clearance_tolerance {
     invariant any tick: Tick { identical(smallest, @clearance_at(tick)) }
 
     middle: Tick = (span.from + span.to) / 2
     smallest = min(smallest, @clearance_at(middle))
-    if @motion.max_travel(@part, fraction(middle - span.from)) <= tolerance { continue }
+    if @motion.max_travel(@part, fraction(middle - span.from)) <= clearance_tolerance { continue }
     for (from, to) in [(span.from, middle), (middle, span.to)] {
       bound = max(@clearance_bound(from, to, smallest), span.bound)
       spans.push(Span { from, to, bound }, has_lower_bound)
