@@ -41,6 +41,10 @@ test "a comment can't hide a step behind a line break that only some editors sho
   expect problem("2 detach probe{line_break}3 attach camera").starts_with("line 2: ")
 }
 
+test "a page break can't join a step to an unfinished one before it" {
+  expect problem("2 at 0 0 0 rpy 0 0\u{c}3 attach camera").starts_with("line 2: ")
+}
+
 test "any other text may be in a comment, and a page break may be outside one" {
   expect problem("2 detach probe #\t90° … #3 — 点検\n\u{c}\n3 attach probe") == "nothing"
 }
