@@ -45,6 +45,20 @@ test "a page break can't join a step to an unfinished one before it" {
   expect problem("2 at 0 0 0 rpy 0 0\u{c}3 attach camera").starts_with("line 2: ")
 }
 
+// Whether or not an editor starts a new line there, it mustn't show other steps than are checked.
+test "a runbook with an unusual line break anywhere is refused, or reads the same either way" {
+  source =
+    "1 at 1 2 3 rpy 4 5 6 attach probe # first\n2 attach camera detach probe \n 3 detach camera"
+  line_break = each("\u{b}", "\u{c}", "\u{85}", "\u{2028}", "\u{2029}")
+  for at in 0..source.size {
+    for after in [source[at..], source[at + 1..]] {
+      steps = parse("{source[..at]}{line_break}{after}", tools) catch _ { continue }
+      expect parse("{source[..at]}\n{after}", tools) == steps
+      expect parse("{source[..at]} {after}", tools) == steps
+    }
+  }
+}
+
 test "any other text may be in a comment, and a page break may be outside one" {
   expect problem("2 detach probe #\t90° … #3 — 点検\n\u{c}\n3 attach probe") == "nothing"
 }
