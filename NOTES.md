@@ -33,8 +33,9 @@ Each has the answer that the program gives today.
 - Several tools may be attached at once. They aren't checked against each other.
 - A runbook is refused, with no report, if it has no steps, names a tool that the cell lacks,
   attaches one that's attached, detaches one that isn't, or changes one twice in a step.
-- A line ends with LF, CR LF or CR. A runbook is refused if a comment has any other line break (a
-  vertical tab, a form feed, U+0085, U+2028 or U+2029), since what follows may look like a step.
+- A line ends with LF, CR LF or CR. A runbook is refused if a step or a comment has any other line
+  break (a vertical tab, a form feed, U+0085, U+2028 or U+2029), since what follows may look like a
+  step. A form feed may come before or after a step.
 - A cell file is refused if it has an unknown or repeated name, a negative margin, a size that isn't
   above 0, a tool with no parts, or a tool's name with a space or a # in it.
 - Only the first mistake in the files is reported.

@@ -23,6 +23,7 @@ pub type Problem =
   | already_attached(Text)
   | not_attached(Text)
   | changed_twice(Text)
+  | line_break_in_step
   | line_break_in_comment
 
 pub fn Error.message(self) -> Text {
@@ -46,6 +47,7 @@ fn Problem.message(self) -> Text {
     :already_attached(name) => "'{name}' is already attached"
     :not_attached(name) => "'{name}' isn't attached"
     :changed_twice(name) => "'{name}' is changed twice in one step"
+    :line_break_in_step => "a step has an unusual line break, which could hide another step"
     :line_break_in_comment => "a comment has an unusual line break, which could hide a step"
   }
 }
@@ -99,12 +101,13 @@ fn Reader.new(tools: [Tool]) -> Reader {
 fn Reader.add_line(edit self, line: Str) fails Problem {
   (content, comment) = line.cut('#')
   if comment is some(text) and has_line_break(text) { fail Problem.line_break_in_comment }
+  if has_line_break(content.trim()) { fail Problem.line_break_in_step }
   words = content.words().list()
   if not words.is_empty() { @add_step(words[0], words[1..]) }
 }
 
 // Looks for Unicode's other line breaks. Only some editors start a new line at these, so there's no
-// telling whether the writer meant what follows as a step or as more of the comment.
+// telling whether the writer meant what follows as a new step or as more of the same line.
 fn has_line_break(text: Str) -> Bool {
   ["\u{b}", "\u{c}", "\u{85}", "\u{2028}", "\u{2029}"].any(mark => text.contains(mark))
 }

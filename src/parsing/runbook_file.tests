@@ -42,7 +42,9 @@ test "a comment can't hide a step behind a line break that only some editors sho
 }
 
 test "a page break can't join a step to an unfinished one before it" {
-  expect problem("2 at 0 0 0 rpy 0 0\u{c}3 attach camera").starts_with("line 2: ")
+  expect problem("2 at 0 0 0 rpy 0 0\u{c}3 attach camera")
+    == "line 2: a step has an unusual line break, which could hide another step"
+  expect problem("\u{c}2 detach probe\u{c}\n3 attach probe \u{c}# done") == "nothing"
 }
 
 // Whether or not an editor starts a new line there, it mustn't show other steps than are checked.
