@@ -122,3 +122,15 @@ test "a tool that's mounted inside the margin rejects its step, and the move awa
   expect summary(verdicts[1].mounting_contacts) == ["tip post 0.000 20.00"]
   expect summary(verdicts[2].contacts) == ["tip post 0.000 20.00"]
 }
+
+test "a tool that touches a volume is rejected, however many whole turns its yaw has" {
+  wall = Solid { shape: :box(solids.vector([1000.0; 3])), pose: pose([1_000_000.0, 510.0, 0.0]) }
+  cell = Cell {
+    margin: 0.0,
+    volumes: [Volume { name: "wall", solid: wall }],
+    tools: [tool("arm", [ball([1_000_000.0, 0.0, 0.0])])],
+  }
+
+  verdicts = check_runbook(cell, [step(0.0, 360.0 * each(0.0, 2718.0, 2763.0), attaches: [0])])
+  expect summary(verdicts[0].mounting_contacts) == ["arm wall 0.000 0.00"]
+}
