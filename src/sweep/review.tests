@@ -1,3 +1,4 @@
+import random
 import model/solids { pose }
 
 fn ball(position: [F64; 3]) -> Solid { Solid { shape: :sphere(10.0), pose: pose(position) } }
@@ -133,4 +134,41 @@ test "a tool that touches a volume is rejected, however many whole turns its yaw
 
   verdicts = check_runbook(cell, [step(0.0, 360.0 * each(0.0, 2718.0, 2763.0), attaches: [0])])
   expect summary(verdicts[0].mounting_contacts) == ["arm wall 0.000 0.00"]
+}
+
+// Returns a random pose with whole millimeters and right angles, up to the largest that a file
+// allows, and where it puts `point`. A quarter turn only swaps two coordinates, so that's exact.
+fn random_exact_pose(edit rng: random.Rng, point: [F64; 3]) -> (Pose, [F64; 3]) {
+  var position = [0.0; 3], angles = [0.0; 3], placed = point
+  for axis in 0..3 {
+    quarters = rng.between(-11_111, 11_111)
+    angles[axis] = F64(quarters * 90)
+    (a, b) = ((axis + 1) % 3, (axis + 2) % 3)
+    for _ in 0..quarters.floor_mod(4) {
+      placed.swap(a, b)
+      placed[a] = -placed[a]
+    }
+  }
+
+  for axis in 0..3 {
+    position[axis] = F64(rng.between(-1_000_000, 1_000_000))
+    placed[axis] += position[axis]
+  }
+
+  (pose(position, angles), placed)
+}
+
+test "rounding doesn't decide a verdict, at the largest positions and angles" (seed: u32) {
+  var rng = random.new(seed)
+  (part, from_mount) = random_exact_pose(edit rng, [0.0; 3])
+  (mount, from_flange) = random_exact_pose(edit rng, from_mount)
+  (flange, center) = random_exact_pose(edit rng, from_flange)
+  tools = [tool("arm", [Solid { shape: :sphere(10.0), pose: part }], mount)]
+  for (gap, is_clear) in [(25.0, false), (25.0001, true)] {
+    var beside = copy center
+    beside[rng.below(3)] += 20.0 + gap
+    cell = Cell { margin: 25.0, volumes: [post("post", beside)], tools: copy tools }
+    steps = [Step { number: "1", pose: flange, attaches: [0] }, Step { number: "2", pose: flange }]
+    expect check_runbook(cell, steps).all(verdict => verdict.is_approved() == is_clear)
+  }
 }
