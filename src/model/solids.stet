@@ -15,9 +15,12 @@ pub data Solid { shape: Shape, pose: Pose }
 // `angles` are roll, pitch and yaw in degrees, about the fixed x, y and z axes in that order.
 pub fn pose(position: [F64; 3], angles: [F64; 3] = [0.0; 3]) -> Pose {
   [roll, pitch, yaw] = angles
-  turn = space.Quat.from_euler(:zyx, yaw.to_radians(), pitch.to_radians(), roll.to_radians())
+  turn = space.Quat.from_euler(:zyx, radians(yaw), radians(pitch), radians(roll))
   Pose { turn, at: vector(position) }
 }
+
+// Whole turns come off first, which is exact. Otherwise the rounding would grow with the angle.
+fn radians(degrees: F64) -> F64 { (degrees % 360.0).to_radians() }
 
 pub fn vector(parts: [F64; 3]) -> Vector { vec3(parts[0], parts[1], parts[2]) }
 
