@@ -63,7 +63,7 @@ fn run(options: Options) -> Bool {
       or cell_file.parse failed _
       or runbook_file.parse failed _)
   claim (fails :write_failed(_)) == (io.write_stdout failed _)
-  claim if fails :bad_input(_) { io.write_stdout never called }
+  claim if fails :bad_input(_) { io.write_stdout never called and io.printed() == "".bytes }
 
   cell = read_cell(options.cell.path())
   verdicts = review.check_runbook(cell, read_steps(options.runbook.path(), cell))

@@ -118,11 +118,11 @@ spec fn is_entry_for(verdict: Verdict, lines: [[u8]]) -> Bool {
   lines.size == 1 + verdict.contacts.size + verdict.mounting_contacts.size
     and lines[0]
       == "Step "
-        + printable(verdict.number).bytes
+        + printf.replace_control_chars(verdict.number).bytes
         + ": "
         + outcome
         + ", carrying "
-        + printable(tool_list(verdict.tools)).bytes
+        + printf.replace_control_chars(tool_list(verdict.tools)).bytes
     and (every index, contact in verdict.contacts { lines[1 + index] == contact_line(contact) })
     and every index, contact in verdict.mounting_contacts {
       lines[1 + verdict.contacts.size + index] == mounting_line(contact)
