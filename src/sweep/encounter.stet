@@ -84,10 +84,12 @@ internal fn Encounter.first_contact(self, margin: F64) -> Tick? {
   // Nothing is skipped on the way to the contact, or to the end if there isn't one.
   claim every tick in 0..(result else last_tick) { @is_cleared(tick, margin) }
   claim if result is some(tick) { @is_blocked(tick, margin) }
+  claim terminates
 
   var reached: Tick = 0, stride: Tick = last_tick
   while reached < last_tick {
     invariant stride > 0 and every tick in 0..reached { @is_cleared(tick, margin) }
+    decreases (last_tick - reached, stride)
 
     next: Tick = min(reached + stride, last_tick)
     if @is_span_clear(reached, next, margin) {
@@ -108,25 +110,48 @@ type Span { from: Tick, to: Tick, bound: F64 }
 
 fn has_lower_bound(a: Span, b: Span) -> Bool { a.bound < b.bound }
 
+// How many spans this one can lead to, counting itself, if it's halved down to single ticks.
+spec fn max_spans(span: Span) -> Int { max(2 * (span.to - span.from) - 1, 1) }
+
 // Returns the smallest clearance over the whole motion, which is 0 if the two ever touch. It's a
 // branch-and-bound search, which looks at the most promising span first.
 internal fn Encounter.smallest_clearance(self) -> F64 {
   // The answer is the clearance at some pose on the way, and not just a bound.
   claim any tick: Tick { identical(result, @clearance_at(tick)) }
+  claim terminates
 
   var smallest = min(@clearance_at(0), @clearance_at(last_tick))
   var spans = Heap.of([Span { from: 0, to: last_tick, bound: 0.0 }], has_lower_bound)
-  while spans.pop(has_lower_bound) is some(span) and span.bound < smallest - clearance_tolerance {
+  loop {
     invariant any tick: Tick { identical(smallest, @clearance_at(tick)) }
+    decreases spans.items().sum(max_spans)
+
+    spec waiting = spans.items()
+    span = spans.pop(has_lower_bound) else break
+    proof permutation_sum(spans.items() + [span], waiting, max_spans)
+    proof sum_join(spans.items(), [span], max_spans)
+    if not (span.bound < smallest - clearance_tolerance) { break }
+    if span.to - span.from < 2 { continue }
 
     middle: Tick = (span.from + span.to) / 2
     smallest = min(smallest, @clearance_at(middle))
     if @motion.max_travel(@part, fraction(middle - span.from)) <= clearance_tolerance { continue }
-    for (from, to) in [(span.from, middle), (middle, span.to)] {
-      bound = max(@clearance_bound(from, to, smallest), span.bound)
-      spans.push(Span { from, to, bound }, has_lower_bound)
-    }
+    add_span(edit spans, @subspan(span, span.from, middle, smallest))
+    add_span(edit spans, @subspan(span, middle, span.to, smallest))
   }
 
   smallest
+}
+
+fn Encounter.subspan(self, whole: Span, from: Tick, to: Tick, enough: F64) -> Span {
+  Span { from, to, bound: max(@clearance_bound(from, to, enough), whole.bound) }
+}
+
+fn add_span(edit spans: Heap<Span>, span: Span) {
+  claim spans.items().sum(max_spans) == (old spans).items().sum(max_spans) + max_spans(span)
+
+  spec before = spans.items()
+  spans.push(span, has_lower_bound)
+  proof permutation_sum(spans.items(), before + [span], max_spans)
+  proof sum_join(before, [span], max_spans)
 }

@@ -39,6 +39,8 @@ pub fn check_runbook(cell: Cell, steps: [Step]) -> List<Verdict> {
     if not verdict.is_approved() { is_blocked_step(cell, steps, index) }
   }
 
+  claim terminates
+
   var verdicts = List<Verdict>()
   for index, move in moves.plan(steps) {
     invariant verdicts.size == index
