@@ -15,6 +15,11 @@ Each has the answer that the program gives today.
 - **Can mounting a tool get a step rejected?** Yes. The tool isn't checked on the move to that step,
   but it is checked where it's mounted. Otherwise a runbook could end with a tool inside a volume,
   and be approved.
+- **Should `--help` exit with 0 when files are named too?** It does, as is usual, and checks nothing.
+  So a script that only reads the exit code would take `armcheck RUNBOOK CELL -h` for an approval.
+  The alternative is to exit with 2 there.
+- **May a cell have no keep-out volumes?** Yes, and every step is then approved. The alternative is
+  to refuse such a file, as one that was probably left unfinished.
 
 ## Rules that must always hold
 1. A move is approved only if every attached tool stays clear of every volume by the margin, along

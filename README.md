@@ -26,6 +26,10 @@ Contact begins where the tool enters the margin. A clearance of 0 means that it 
 the volume itself. The exit code is 0 if every step is approved, 1 if any is rejected, 2 if the
 command line or a file can't be used, and 3 if the report couldn't be written.
 
+Checking a move usually takes milliseconds. It's slowest where two long shapes twist past each other
+at a nearly steady distance inside the margin: about a second for rods a meter long, and 20 seconds
+or more at a kilometer.
+
 ## The two files
 Lengths are in millimeters and angles in degrees, and no number may be beyond ±1,000,000. `at` is a
 position. `rpy` is roll, pitch and yaw, about the fixed x, y and z axes in that order.
