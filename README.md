@@ -43,9 +43,9 @@ while it turns at an even rate, the shorter way around. The arm starts at the fi
 no tools, and a later step without a pose stays where it is.
 
 **The cell file** is JSON, like [examples/cell.json](examples/cell.json). It has the `margin`, and
-the `volumes` and `tools` by name. A volume is one shape, placed in the cell. A tool has a `mount`,
-with its `at` and `rpy` from the flange, and `parts`, which are shapes placed from the mount. A
-shape's `at` is its center, and `rpy` can always be left out.
+the `volumes` and `tools` by name. A volume is one shape, placed in the cell, and there has to be at
+least one. A tool has a `mount`, with its `at` and `rpy` from the flange, and `parts`, which are
+shapes placed from the mount. A shape's `at` is its center, and `rpy` can always be left out.
 
 | `shape` | Its other fields |
 |-|-|

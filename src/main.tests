@@ -52,6 +52,56 @@ test "input that can't be used gives exit code 2, and no report" with scenarios 
   })
 }
 
+// Returns a cell with the given volumes, and one tool, which is a ball at the flange.
+fn cell_with_tip(volumes: Str) -> Text {
+  tip =
+    `{"mount": {"at": [0, 0, 0]}, "parts": [{"shape": "sphere", "radius": 20, "at": [0, 0, 0]}]}`
+  "\{\"margin\": 25, \"volumes\": {volumes}, \"tools\": \{\"tip\": {tip}}}"
+}
+
+const move_with_tip = "10 at 0 0 0 rpy 0 0 0 attach tip\n20 at 1000 0 0 rpy 0 0 0\n"
+const move_without_tools = "10 at 0 0 0 rpy 0 0 0\n20 at 1000 0 0 rpy 0 0 0\n"
+
+test "a cell with no keep-out volume is refused, whatever the runbook holds" with scenarios {
+  runbook = each(move_with_tip, move_without_tools, example_runbook, "", "not a step")
+  cells: List<Text> = [
+    cell_with_tip("\{}"),
+    "\{\n  \"tools\": \{},\n  \"volumes\": \{\n  },\n  \"margin\": 0\n}\n",
+  ]
+
+  with_files(runbook, each(cells), () => {
+    name = each("cell", "./cell")
+    expect run_command("runbook {name}")
+      == refusal("{name}: volumes: must have at least one keep-out volume")
+  })
+}
+
+// The result of a run that reports these lines, with a margin of 25.
+fn reported(exit_code: u8, step_lines: [Str], summary: Str) -> CommandResult {
+  heading = "Tools must stay more than 25 mm from every keep-out volume."
+  CommandResult { exit_code, stdout: "{heading}\n\n{step_lines.join("\n")}\n\n{summary}\n" }
+}
+
+test "one volume is enough, however far it is from the arm" with scenarios {
+  cell = cell_with_tip(`{"far post": {"shape": "sphere", "radius": 1, "at": [0, 900000, 0]}}`)
+  lines = ["Step 10: approved, carrying no tool", "Step 20: approved, carrying tip"]
+  with_files(move_with_tip, cell, () => {
+    expect run_command("runbook cell")
+      == reported(0, lines, "Runbook approved: 2 of 2 steps approved.")
+  })
+}
+
+const one_wall = `{"wall": {"shape": "box", "size": [10, 500, 500], "at": [500, 0, 0]}}`
+
+test "a cell may have no tools, and a runbook may attach none" with scenarios {
+  cell = each("\{\"margin\": 25, \"volumes\": {one_wall}, \"tools\": \{}}", cell_with_tip(one_wall))
+  lines = ["Step 10: approved, carrying no tool", "Step 20: approved, carrying no tool"]
+  with_files(move_without_tools, cell, () => {
+    expect run_command("runbook cell")
+      == reported(0, lines, "Runbook approved: 2 of 2 steps approved.")
+  })
+}
+
 test "a runbook that isn't UTF-8 is refused, and not read in part" with scenarios {
   with_files("", example_cell, () => {
     write_file("runbook", concat(["1 at 0 0 0 rpy 0 0 0 # 90", [0xb0], "\n2 attach probe\n"]))

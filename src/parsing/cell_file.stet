@@ -54,6 +54,13 @@ pub fn parse(source: [u8]) -> Cell fails json.Error {
   claim if succeeds { result.has_distinct_names() }
 
   file = json.decode_strict<CellFile>(source, accepts_non_finite: false)
+
+  // A `where` on the field would run before the rest is read, and so would say this of a file whose
+  // volumes are misplaced, or under a second "volumes".
+  if file.volumes.is_empty() {
+    fail json.Error { path: "volumes", reason: "must have at least one keep-out volume" }
+  }
+
   Cell {
     margin: file.margin,
     volumes: file.volumes.map((name, entry) => Volume { name, solid: entry.solid() }),

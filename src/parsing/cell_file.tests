@@ -28,11 +28,11 @@ test "every field reaches the cell" {
 }
 
 test "each tool keeps all of its parts, in order" {
-  source =
-    `{"margin": 1, "volumes": {}, "tools": {"grinder": {"mount": {"at": [0, 0, 0]}, "parts": [`
-      + `{"shape": "box", "size": [1, 2, 3], "at": [0, 0, 10]},`
-      + `{"shape": "cylinder", "radius": 4, "length": 5, "at": [0, 0, 20]},`
-      + `{"shape": "sphere", "radius": 6, "at": [0, 0, 30]}]}}}`
+  source = `{"margin": 1, "volumes": {"lamp": {"shape": "sphere", "radius": 1, "at": [0, 0, 0]}},`
+    + `"tools": {"grinder": {"mount": {"at": [0, 0, 0]}, "parts": [`
+    + `{"shape": "box", "size": [1, 2, 3], "at": [0, 0, 10]},`
+    + `{"shape": "cylinder", "radius": 4, "length": 5, "at": [0, 0, 20]},`
+    + `{"shape": "sphere", "radius": 6, "at": [0, 0, 30]}]}}}`
   expect parse(source).tools[0].parts == [
     Solid { shape: :box(vec3(1.0, 2.0, 3.0)), pose: pose([0.0, 0.0, 10.0]) },
     Solid { shape: :cylinder(4.0, 5.0), pose: pose([0.0, 0.0, 20.0]) },
@@ -129,4 +129,11 @@ test "a field that's given twice is refused, and so is anything after the cell" 
   expect problem(`"tools"`, `"volumes": {}, "tools"`) == "volumes: appears twice"
   expect problem(`"size"`, `"at": [0, 0, 0], "size"`) == "volumes.press.at: appears twice"
   expect parse(sample + sample) fails json.Error { .. }
+}
+
+test "empty volumes don't hide another mistake in the file" {
+  expect problem(`"volumes"`, `"volumes": {}, "volumes"`) == "volumes: appears twice"
+  expect problem(`"volumes"`, `"volumes": {}, "zones"`).starts_with("zones: ")
+  expect problem(sample, `{"volumes": {}, "margin": -1, "tools": {}}`)
+    == "margin: must be from 0 to 1000000"
 }
