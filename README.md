@@ -24,7 +24,8 @@ Runbook REJECTED: 4 of 6 steps approved.
 
 Contact begins where the tool enters the margin. A clearance of 0 means that it touches or enters
 the volume itself. The exit code is 0 if every step is approved, 1 if any is rejected, 2 if the
-command line or a file can't be used, and 3 if the report couldn't be written.
+command line or a file can't be used, and 3 if the report couldn't be written. `-h` and `--help`
+print the usage, check nothing and exit with 0, even when files are named.
 
 Checking a move usually takes milliseconds. It's slowest where two long shapes twist past each other
 at a nearly steady distance inside the margin: about a second for rods a meter long, and 20 seconds

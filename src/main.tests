@@ -102,6 +102,42 @@ test "a cell may have no tools, and a runbook may attach none" with scenarios {
   })
 }
 
+test "a tool that's mounted exactly at the margin rejects its step" with scenarios {
+  lines = [
+    "Step 10: REJECTED, carrying no tool",
+    "  tip and wall: contact begins as the tool is mounted, smallest clearance 25.00 mm",
+  ]
+
+  with_files("10 at 450 0 0 rpy 0 0 0 attach tip\n", cell_with_tip(one_wall), () => {
+    expect run_command("runbook cell")
+      == reported(1, lines, "Runbook REJECTED: 0 of 1 step approved.")
+  })
+}
+
+test "a half turn is rejected if only the other way around is blocked" with scenarios {
+  cell = cell_with_tip(`{"lamp": {"shape": "sphere", "radius": 30, "at": [0, -500, 0]}}`)
+    .replace(`"mount": {"at": [0, 0, 0]}`, `"mount": {"at": [500, 0, 0]}`)
+  lines = [
+    "Step 10: approved, carrying no tool",
+    "Step 20: REJECTED, carrying tip",
+    "  tip and lamp: contact begins at 45.2% of the move, smallest clearance 0.00 mm",
+  ]
+
+  with_files("10 at 0 0 0 rpy 0 0 0 attach tip\n20 at 0 0 0 rpy 0 0 180\n", cell, () => {
+    expect run_command("runbook cell")
+      == reported(1, lines, "Runbook REJECTED: 1 of 2 steps approved.")
+  })
+}
+
+test "help prints the usage and checks nothing, even when files are named" with scenarios {
+  with_files(example_runbook, each(example_cell, cell_with_tip("\{}")), () => {
+    usage = run_command("--help").stdout
+    expect usage.contains("usage") and not usage.contains("Step ")
+    expect run_command(each("-h", "runbook cell -h", "runbook cell --help", "-h runbook absent"))
+      == CommandResult { exit_code: 0, stdout: usage }
+  })
+}
+
 test "a runbook that isn't UTF-8 is refused, and not read in part" with scenarios {
   with_files("", example_cell, () => {
     write_file("runbook", concat(["1 at 0 0 0 rpy 0 0 0 # 90", [0xb0], "\n2 attach probe\n"]))
