@@ -60,14 +60,14 @@ given. They cover every run that finishes.
 
 | Part | What's proved | Where the proof stops |
 |-|-|-|
-| The cell file | The cell has the file's margin, and each of its volumes, tools and parts, with their own sizes and places. | It begins once the JSON is decoded. |
+| The cell file | The cell has the file's margin, and each of its volumes, tools and parts, with their own sizes and places. A cell with no volume is refused, and nothing else that decodes is. | It begins once the JSON is decoded. |
 | The runbook | Each line with any words before its comment becomes one step, in order, with the number, pose and tool changes that it gives. No word is left over, and no two steps share a number. | It's about the runbooks that are accepted. |
 | Verdicts | Every step gets exactly one, in order and with its own number. It lists exactly the tools that an earlier step mounted and no step between removed. The searches behind it always end. | It doesn't say how soon they end. |
 | Approvals | No stretch of an approved move is skipped. For every part of every attached tool and every volume, the whole move is covered by spans whose computed clearance is above the margin. So is the place where a tool is mounted. | It doesn't say that the computed path or clearance is the true one. |
 | Rejections | Only a tool that's attached, or that the step mounts, can reject it. There's a pose where its computed clearance is at most the margin plus 0.00002 mm, or from which even the shortest span can't be shown to be clear. Each pair of a tool and a volume that isn't clear is listed once, earliest first. | The same. |
 | A contact's figures | It begins at such a pose, and every part is clear before that, on each way around. Its clearance is the least that's found for any part that isn't clear, on each way around, and is the computed clearance at some pose of the move. | It doesn't say that the search finds a part's closest pose. |
 | The report | Each verdict has one line, in order, with its number, its outcome and its tools. Each of its contacts, on the move and at mounting, has a line below it. No other line begins with "Step ", whatever the names are. The last line says "approved" just when every step is. | Control characters in a name are replaced. It doesn't cover the words and figures in a contact's line, the heading, or the last line's counts. |
-| The command | The files named on the command line are the ones checked, and their report is all that's printed on standard output. The exit code is 0 just when the report is written and every step is approved, and 1 just when it's written and one is rejected. A file that's refused gets no report. | `--help` checks nothing, and exits with 0. |
+| The command | The files named on the command line are the ones checked, and their report is all that's printed on standard output. The exit code is 0 just when the report is written and every step is approved, and 1 just when it's written and one is rejected. A file that's refused gets no report, and neither does a cell with no keep-out volume. | `--help` checks nothing, and exits with 0. |
 
 **The geometry is only tested:** the path, when a turn counts as a half turn, where the shapes are,
 that a span's computed clearance is never above the true one, and how close the figures are to the
@@ -75,6 +75,6 @@ true ones. So it's the tests that show that an approved move is really clear, an
 is approved. They use cases worked out by hand, volumes that are put in a tool's way, and random
 files against a plain model that shares no geometry with the program (src/plain_sweep.tests).
 
-**These are only tested too:** that well-formed files are accepted, that the mistakes listed in
-NOTES.md and a missing field are refused, the wording of the report and of errors, and that a run
+**These are only tested too:** that well-formed files are accepted, that the other mistakes listed
+in NOTES.md and a missing field are refused, the wording of the report and of errors, and that a run
 finishes in good time. The ranges of numbers are checked at run time, as the files are read.

@@ -56,6 +56,10 @@ fn run(options: Options) -> Bool {
     }
   }
 
+  // No report, or part of one, comes from checking the tools against nothing.
+  claim before review.check_runbook(checked_cell, _) { checked_cell.volumes.size >= 1 }
+  claim io.printed() == "".bytes or review.check_runbook returned _
+
   // It only gives up for a reason, and prints no report on files that it can't use.
   claim (fails :bad_input(_))
     == (io.read failed _

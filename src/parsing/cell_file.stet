@@ -53,6 +53,11 @@ pub fn parse(source: [u8]) -> Cell fails json.Error {
 
   claim if succeeds { result.has_distinct_names() }
 
+  // Once the JSON is decoded, the cell is refused just when it has no volume.
+  claim succeeds
+    == (json.decode_strict<CellFile>(source, accepts_non_finite: false) returns entries
+      and entries.volumes.size >= 1)
+
   file = json.decode_strict<CellFile>(source, accepts_non_finite: false)
 
   // A `where` on the field would run before the rest is read, and so would say this of a file whose
