@@ -14,12 +14,24 @@ None.
 5. A runbook is never passed by mistake: not if a step was rejected, and not if a part of either
    file wasn't understood.
 6. No report is ever printed for a cell that has no keep-out volume.
+7. A step that names a tip is approved only if every attached tool is clear along the whole path on
+   which that tip travels straight to the pose asked for.
+8. The arm never jumps: each move begins where the one before ended, whichever tips guide them and
+   whichever tools are changed.
+9. A tip has no effect on the report or the exit code unless a step names it.
 
 ## Other rules
-- The flange, which is where tools are mounted, is the point that travels in a straight line. A
-  controller that moves a tool's tip in a line, or that blends joint angles, takes another path.
+- In a step that names a tip, that tip travels in a straight line. In any other, the flange does,
+  which is where tools are mounted. A controller that blends joint angles takes another path.
 - Within 0.01° of a half turn the controller could go either way, so both ways around have to be
-  clear.
+  clear, each with the tip or the flange on its line.
+- A tip has no size, needn't lie on a part, and isn't itself checked. Mistakes in it are refused like
+  those in a mount, and so is `"tip": null`.
+- A step that names a tip is refused for the first of these: the tool is unknown, it isn't attached
+  during the move (`'probe' isn't attached`), it has no tip (`'camera' has no tip`), no whole `at` or
+  `by` follows, a number is bad, or `the flange would end out of range`. Its tool changes come next.
+- The flange is out of range if it ends beyond ±1,000,000 on any axis, by more than 0.000001 mm for
+  rounding. The tip may end beyond that, and the flange may pass beyond it on the way.
 - Contact begins where a tool enters the margin, since that's what rejects a move.
 - A tool exactly at the margin is rejected, since rounding can't tell it from one just inside. A
   tool within 0.00002 mm of the margin may count as at it. That grows to about 0.001 mm with shapes
@@ -43,7 +55,7 @@ None.
 - Only the first mistake in the files is reported. A lack of volumes counts after any other mistake
   in the cell file, and before any in the runbook.
 - Only the orientation counts, and not how it's written: yaw 0 to 350 turns back by 10°, and 0 to 360
-  doesn't turn.
+  doesn't turn. The same goes for `by`, so a yaw of 270 there turns back by 90°.
 - A rejection lists each pair of a tool and a volume once, earliest contact first.
 - A tool that's mounted inside the margin also rejects the move away, at 0%.
 - Figures in the report are rounded to the nearest, so a rejected clearance can read as the margin.
