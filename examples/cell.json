@@ -8,6 +8,7 @@
   "tools": {
     "probe": {
       "mount": {"at": [0, 0, 50]},
+      "tip": {"at": [0, 0, 600]},
       "parts": [
         {"shape": "cylinder", "radius": 30, "length": 100, "at": [0, 0, 50]},
         {"shape": "cylinder", "radius": 5, "length": 500, "at": [0, 0, 350]}

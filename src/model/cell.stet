@@ -13,8 +13,9 @@ pub spec fn Cell.has_distinct_names(self) -> Bool {
 // A keep-out volume, placed relative to the cell.
 pub data Volume { name: Text, solid: Solid }
 
-// `mount` is relative to the flange, and the parts are relative to the mount.
-pub data Tool { name: Text, mount: Pose, parts: List<Solid> } where not parts.is_empty()
+// `mount` is relative to the flange, and the parts and the tip are relative to the mount.
+pub data Tool { name: Text, mount: Pose, parts: List<Solid>, tip: Pose? = none }
+  where not parts.is_empty()
 
 // A position in a cell's list of tools.
 pub type ToolId = Size

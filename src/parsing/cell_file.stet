@@ -33,8 +33,8 @@ data CellFile {
   tools: Map<ToolName, ToolEntry>,
 }
 
-data ToolEntry { mount: MountEntry, parts: Parts }
-data MountEntry { at: Triple, rpy: Triple = zeros }
+data ToolEntry { mount: PoseEntry, parts: Parts, tip: PoseEntry? }
+data PoseEntry { at: Triple, rpy: Triple = zeros }
 
 type SolidEntry = box(BoxEntry) | cylinder(CylinderEntry) | sphere(SphereEntry)
 data BoxEntry { size: Sides, at: Triple, rpy: Triple = zeros }
@@ -42,6 +42,7 @@ data CylinderEntry { radius: Length, length: Length, at: Triple, rpy: Triple = z
 data SphereEntry { radius: Length, at: Triple }
 
 CellFile is Json
+ToolEntry is Json { null_is_none = false }
 SolidEntry is Json { tag = :member("shape") }
 
 pub fn parse(source: [u8]) -> Cell fails json.Error {
@@ -73,6 +74,7 @@ pub fn parse(source: [u8]) -> Cell fails json.Error {
       name,
       mount: solids.pose(entry.mount.at, entry.mount.rpy),
       parts: entry.parts.map(part => part.solid()),
+      tip: entry.tip.map(tip => solids.pose(tip.at, tip.rpy)),
     }),
   }
 }
@@ -102,6 +104,11 @@ spec fn is_cell_of(file: CellFile, cell: Cell) -> Bool {
 
 spec fn is_tool_of(entry: ToolEntry, tool: Tool) -> Bool {
   identical(tool.mount, solids.pose(entry.mount.at, entry.mount.rpy))
+    and (if entry.tip is some(given) {
+      tool.tip is some(tip) and identical(tip, solids.pose(given.at, given.rpy))
+    } else {
+      tool.tip is none
+    })
     and tool.parts.size == entry.parts.size
     and every index, part in entry.parts { is_solid_of(part, tool.parts[index]) }
 }

@@ -137,3 +137,39 @@ test "empty volumes don't hide another mistake in the file" {
   expect problem(sample, `{"volumes": {}, "margin": -1, "tools": {}}`)
     == "margin: must be from 0 to 1000000"
 }
+
+fn with_tip(tip: Str) -> Text { sample.replace(`"parts"`, `"tip": ` + tip + `, "parts"`) }
+
+test "a tool may have a tip, whose rpy may be left out" {
+  expect parse(sample).tools[0].tip is none
+  expect parse(with_tip(`{"at": [1, 2, 3]}`)).tools[0].tip == pose([1.0, 2.0, 3.0])
+  expect parse(with_tip(`{"at": [1, 2, -1000000], "rpy": [4, 5, 6]}`)).tools[0].tip
+    == pose([1.0, 2.0, -1e6], [4.0, 5.0, 6.0])
+}
+
+test "a mistake in a tip is refused like the same one in a mount" {
+  wrong = each(
+    "null",
+    "[0, 0, 600]",
+    `{}`,
+    `{"rpy": [0, 0, 0]}`,
+    `{"at": [0, 0]}`,
+    `{"at": [0, 0, 1000000.1]}`,
+    `{"at": [0, 0, 0], "rpy": [-1000000.1, 0, 0]}`,
+    `{"at": [0, 0, 0], "rpy": null}`,
+    `{"at": [0, 0, 0], "at": [0, 0, 1]}`,
+    `{"at": [0, 0, 0], "radius": 5}`,
+  )
+
+  // The spaces keep the mistake in the same column, which some messages give.
+  right = `{"at": [0, 0, 50], "rpy": [0, 45, 0]}`
+  in_mount = problem(right, wrong)
+  in_tip = problem("\"mount\": {right}", "\"tip\":   {wrong}, \"mount\": {right}")
+  expect in_mount.starts_with("tools.probe.mount")
+  expect in_tip == in_mount.replace("mount", "tip")
+}
+
+test "a tool can't have two tips" {
+  expect problem(sample, with_tip(`{"at": [0, 0, 1]}, "tip": {"at": [0, 0, 2]}`))
+    == "tools.probe.tip: appears twice"
+}
