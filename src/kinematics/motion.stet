@@ -5,37 +5,44 @@ import math { pi, tau }
 import extra/space
 import model/solids { Pose, Solid, Vector }
 
-// The flange travels in a straight line while it turns about one fixed axis, both at an even rate.
-// `turn` points along that axis, and its length is the whole angle in radians.
-pub type Motion { start: Pose, travel: Vector, turn: Vector }
+// The pivot travels in a straight line while the flange turns about it, on one fixed axis, both at
+// an even rate. `turn` points along that axis, and its length is the whole angle in radians.
+pub type Motion {
+  pivot: Vector,       // relative to the flange: a tool's tip, or zero for the flange itself
+  line_start: Vector,  // where the pivot begins, in the cell
+  travel: Vector,
+  start_turn: space.Quat<F64>,
+  turn: Vector,
+}
 
 // This close to a half turn, the controller's rounding decides which way around it goes.
 const half_turn_doubt = F64(0.01).to_radians()
 
-// Returns each motion that the controller might make. That's the shorter way around, or both ways
-// for a half turn.
-pub fn between(start: Pose, end: Pose) -> List<Motion> {
+// Returns each motion that the controller might make between two poses of the flange. That's the
+// shorter way around, or both ways for a half turn.
+pub fn between(start: Pose, end: Pose, pivot: Vector = Vector.zero()) -> List<Motion> {
   claim not result.is_empty()
 
   turn = end.turn.times(start.turn.inverse()).to_rotation_vector()
-  shorter = Motion { start, travel: end.at - start.at, turn }
+  line_start = start.transform_point(pivot)
+  travel = end.transform_point(pivot) - line_start
+  shorter = Motion { pivot, line_start, travel, start_turn: start.turn, turn }
   angle = turn.length()
   if angle < pi - half_turn_doubt { return [shorter] }
   [shorter, Motion { ..shorter, turn: turn * ((angle - tau) / angle) }]
 }
 
-// `fraction` goes from 0 at the start of the motion to 1 at its end.
+// Returns the flange's pose. `fraction` goes from 0 at the start of the motion to 1 at its end.
 pub fn Motion.pose_at(self, fraction: F64) -> Pose {
-  Pose {
-    turn: space.Quat.from_rotation_vector(@turn * fraction).times(@start.turn),
-    at: @start.at + @travel * fraction,
-  }
+  turn = space.Quat.from_rotation_vector(@turn * fraction).times(@start_turn)
+  Pose { turn, at: @line_start + @travel * fraction - turn.rotate(@pivot) }
 }
 
 // The highest speed that turning gives any point of `part`, whose pose is relative to the flange.
 // Speeds are in millimeters for the whole motion.
 fn Motion.turning_speed(self, part: Solid) -> F64 {
-  @turn.cross(@start.turn.rotate(part.pose.at)).length() + @turn.length() * part.shape.core_radius()
+  offset = @start_turn.rotate(part.pose.at - @pivot)
+  @turn.cross(offset).length() + @turn.length() * part.shape.core_radius()
 }
 
 // No point of `part`'s core goes farther than this, in any `share` of the motion.
@@ -53,7 +60,7 @@ pub fn Motion.max_bulge(self, part: Solid, share: F64) -> F64 {
 // Like `max_bulge`, but for the path that a fixed `solid` seems to take as it's seen from the
 // flange. In that turning frame, a point has a centrifugal and a Coriolis acceleration.
 pub fn Motion.max_apparent_bulge(self, solid: Solid, share: F64) -> F64 {
-  offset = solid.pose.at - @start.at
+  offset = solid.pose.at - @line_start
   turning_speed = max(@turn.cross(offset).length(), @turn.cross(offset - @travel).length())
     + @turn.length() * solid.shape.core_radius()
   (@turn.length() * turning_speed + 2.0 * @turn.cross(@travel).length()) * share * share / 8.0

@@ -46,13 +46,37 @@ test "a motion joins its two poses, as spherical interpolation does" (seed: u32)
   expect motions.any(motion => is_same_pose(motion.pose_at(fraction), blended))
 }
 
+test "the flange swings around a pivot that stands still" {
+  pivot = vec3(650.0, 0.0, 0.0)
+  motions = between(yawed(0.0), pose([650.0, -650.0, 0.0], [0.0, 0.0, 90.0]), pivot)
+  side = 650.0 / F64(2).sqrt()
+  expect motions.size == 1
+  expect is_same_pose(motions[0].pose_at(0.5), pose([650.0 - side, -side, 0.0], [0.0, 0.0, 45.0]))
+}
+
+test "a pivot stays on its line, whichever way around the flange turns" (seed: u32) {
+  var rng = random.new(seed)
+  (start, end) = (plain.random_pose(edit rng, 900.0), plain.random_pose(edit rng, 900.0))
+  pivot = plain.random_pose(edit rng, 900.0).at
+  fraction = rng.float()
+  on_line = start.transform_point(pivot).mix(end.transform_point(pivot), fraction)
+  (motions, unguided) = (between(start, end, pivot), between(start, end))
+  expect motions.size == unguided.size
+  for index, motion in motions {
+    expect is_same_pose(motion.pose_at(0.0), start) and is_same_pose(motion.pose_at(1.0), end)
+    expect (motion.pose_at(fraction).transform_point(pivot) - on_line).length() < 1e-9
+    expect motion.pose_at(fraction).turn == unguided[index].pose_at(fraction).turn
+  }
+}
+
 test "no point of a part bulges or travels more than its bound" (seed: u32) {
   var rng = random.new(seed)
   part = plain.random_solid(edit rng, 600.0, 300.0)
   point = part.farthest_point(plain.random_pose(edit rng, 1.0).at)
   from = rng.float()
   share = (1.0 - from) * rng.float()
-  for motion in between(plain.random_pose(edit rng, 900.0), plain.random_pose(edit rng, 900.0)) {
+  (start, end) = (plain.random_pose(edit rng, 900.0), plain.random_pose(edit rng, 900.0))
+  for motion in between(start, end, plain.random_pose(edit rng, each(0.0, 900.0)).at) {
     first = motion.pose_at(from).transform_point(point)
     last = motion.pose_at(from + share).transform_point(point)
     for along in [0.1, 0.5, 0.8, 1.0] {
@@ -69,7 +93,8 @@ test "no point of a fixed solid seems to bulge more than its bound" (seed: u32) 
   point = solid.farthest_point(plain.random_pose(edit rng, 1.0).at)
   from = rng.float()
   share = (1.0 - from) * rng.float()
-  for motion in between(plain.random_pose(edit rng, 900.0), plain.random_pose(edit rng, 900.0)) {
+  (start, end) = (plain.random_pose(edit rng, 900.0), plain.random_pose(edit rng, 900.0))
+  for motion in between(start, end, plain.random_pose(edit rng, each(0.0, 900.0)).at) {
     first = motion.pose_at(from).inverse().transform_point(point)
     last = motion.pose_at(from + share).inverse().transform_point(point)
     for along in [0.1, 0.5, 0.8] {

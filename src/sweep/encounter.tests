@@ -118,7 +118,8 @@ test "a span's bound holds all through it" (seed: u32) {
 test "a volume that a part touches on its way is never missed" (seed: u32) {
   var rng = random.new(seed)
   (size, reach) = each((1.0, 500.0), (900.0, 500.0), (10.0, 100_000.0))
-  motion = motion.between(plain.random_pose(edit rng, reach), plain.random_pose(edit rng, reach))[0]
+  (start, end) = (plain.random_pose(edit rng, reach), plain.random_pose(edit rng, reach))
+  motion = motion.between(start, end, plain.random_pose(edit rng, each(0.0, reach)).at)[0]
   part = plain.random_solid(edit rng, size, reach)
   tick = rng.between(0, last_tick)
   placed = part.placed(motion.pose_at(fraction(tick)))
@@ -189,4 +190,14 @@ test "a steady clearance is settled quickly, whichever of the two is round" {
   circling = moving_to(pose([0.0; 3], [0.0, 0.0, 170.0]), part, volume)
   expect circling.smallest_clearance().is_near(10.0, 0.002)
   expect circling.first_contact(9.998) is none
+}
+
+// Bounds that measured the turning from the flange, a kilometer away, would be far too loose here.
+test "a ball at a still pivot is settled in one span, and so is one that circles it" {
+  pivot = [1_000_000.0, 0.0, 0.0]
+  end = pose([1_000_000.0, -1_000_000.0, 0.0], [0.0, 0.0, 90.0])
+  motion = motion.between(Pose.identity(), end, solids.vector(pivot))[0]
+  (centered, beside) = (ball(10.0, pivot), ball(10.0, [1_000_000.0, 50.0, 0.0]))
+  (part, volume) = each((centered, beside), (beside, centered))
+  expect Encounter { motion, part, volume }.is_span_clear(0, last_tick, 29.999)
 }
