@@ -2,10 +2,11 @@
 pub module
 
 import model/cell { ToolId }
-import model/runbook { Step, is_attached }
-import model/solids { Pose }
+import model/runbook { Step, is_attached, pivot_of }
+import model/solids { Pose, Vector }
 
-pub data Move { from: Pose, to: Pose, tools: List<ToolId> }
+// `from` and `to` are the flange's poses, and `pivot` is the point that travels straight.
+pub data Move { from: Pose, to: Pose, pivot: Vector, tools: List<ToolId> }
 
 // Returns the move to each step. The arm starts at the first step's pose, with no tools.
 pub fn plan(steps: [Step]) -> List<Move> {
@@ -17,7 +18,13 @@ pub fn plan(steps: [Step]) -> List<Move> {
     invariant moves.size == index and every done, move in moves { is_move_to(steps, done, move) }
     invariant every tool: ToolId { attached.has(tool) == is_attached(steps, index, tool) }
 
-    moves.push(Move { from: steps[max(index - 1, 0)].pose, to: step.pose, tools: attached.keys() })
+    moves.push(Move {
+      from: steps[max(index - 1, 0)].pose,
+      to: step.pose,
+      pivot: step.guide?.tip else Vector.zero(),
+      tools: attached.keys(),
+    })
+
     attached.retain(tool => not step.detaches.has(tool))
     attached.extend(step.attaches)
   }
@@ -29,6 +36,7 @@ pub spec fn is_move_to(steps: [Step], index: Int, move: Move) -> Bool {
   0 <= index < steps.size
     and identical(move.from, steps[max(index - 1, 0)].pose)
     and identical(move.to, steps[index].pose)
+    and identical(move.pivot, pivot_of(steps[index]))
     and are_attached_tools(steps, index, move.tools)
 }
 

@@ -1,3 +1,4 @@
+import model/runbook { Guide }
 import model/solids { pose }
 
 fn step(x: F64, attaches: List<ToolId> = [], detaches: List<ToolId> = []) -> Step {
@@ -8,6 +9,13 @@ test "each move begins where the one before it ended" {
   moves = plan([step(1.0), step(2.0), step(5.0)])
   expect moves.map(move => (move.from.at.x, move.to.at.x)) == [(1.0, 1.0), (1.0, 2.0), (2.0, 5.0)]
   expect plan([]).is_empty()
+}
+
+test "a tip is the pivot for its own step alone" {
+  guide = Guide { tool: 0, tip: solids.vector([0.0, 0.0, 650.0]) }
+  moves = plan([step(1.0, attaches: [0]), Step { ..step(2.0), guide }, step(5.0)])
+  expect moves.map(move => move.pivot) == [Vector.zero(), guide.tip, Vector.zero()]
+  expect moves.map(move => (move.from.at.x, move.to.at.x)) == [(1.0, 1.0), (1.0, 2.0), (2.0, 5.0)]
 }
 
 test "a tool is carried from the step after its mounting up to its removal" {

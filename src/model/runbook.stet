@@ -2,10 +2,24 @@
 pub module
 
 import ./cell { ToolId }
-import ./solids { Pose }
+import ./solids { Pose, Vector }
 
-// The arm moves to `pose`, and then the tools are changed. `number` is kept as it was written.
-pub data Step { number: Text, pose: Pose, attaches: List<ToolId> = [], detaches: List<ToolId> = [] }
+// The flange moves to `pose`, and then the tools are changed. `number` is kept as it was written.
+pub data Step {
+  number: Text,
+  pose: Pose,
+  guide: Guide? = none,
+  attaches: List<ToolId> = [],
+  detaches: List<ToolId> = [],
+}
+
+// The tool whose tip travels straight, in place of the flange. `tip` is relative to the flange.
+pub data Guide { tool: ToolId, tip: Vector }
+
+// The point that travels straight on the move to `step`, relative to the flange.
+pub spec fn pivot_of(step: Step) -> Vector {
+  if step.guide is some(guide) { guide.tip } else { Vector.zero() }
+}
 
 // Whether `tool` is attached on the move to the step at `index`: an earlier step mounted it, and no
 // step between the two removed it.

@@ -60,7 +60,9 @@ fn printable(text: Str) -> Text { printf.replace_control_chars(text) }
 
 fn step_line(verdict: Verdict) -> Text {
   outcome = if verdict.is_approved() { "approved" } else { "REJECTED" }
-  "Step {printable(verdict.number)}: {outcome}, carrying {printable(tool_list(verdict.tools))}"
+  tools = printable(tool_list(verdict.tools))
+  guide = if verdict.guide is some(name) { "; guided by the tip of {printable(name)}" } else { "" }
+  "Step {printable(verdict.number)}: {outcome}, carrying {tools}{guide}"
 }
 
 fn tool_list(names: [Text]) -> Text {
@@ -123,8 +125,14 @@ spec fn is_entry_for(verdict: Verdict, lines: [[u8]]) -> Bool {
         + outcome
         + ", carrying "
         + printf.replace_control_chars(tool_list(verdict.tools)).bytes
+        + ending_for(verdict)
     and (every index, contact in verdict.contacts { lines[1 + index] == contact_line(contact) })
     and every index, contact in verdict.mounting_contacts {
       lines[1 + verdict.contacts.size + index] == mounting_line(contact)
     }
+}
+
+spec fn ending_for(verdict: Verdict) -> List<u8> {
+  name = verdict.guide else return []
+  "; guided by the tip of " + printf.replace_control_chars(name).bytes
 }

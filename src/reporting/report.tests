@@ -45,6 +45,12 @@ test "a step's line names every tool that's carried" {
   expect render(0.0, [verdict]).lines()[2] == "Step 1: approved, carrying probe, camera, grinder"
 }
 
+test "the line of a step that a tip guides ends by naming that tool" {
+  verdict = Verdict { number: "1", tools: ["probe", "camera"], guide: "probe", contacts: [] }
+  expect render(0.0, [verdict]).lines()[2]
+    == "Step 1: approved, carrying probe, camera; guided by the tip of probe"
+}
+
 test "the runbook is approved if every step is" {
   verdicts = [Verdict { number: "1", tools: [], contacts: [] }]
   expect render(0.0, verdicts).ends_with("\nRunbook approved: 1 of 1 step approved.\n")
@@ -62,9 +68,10 @@ test "a name can't redraw the terminal, wherever it's shown" {
   verdict = Verdict {
     number: "1",
     tools: [name],
+    guide: name,
     contacts: [contact],
     mounting_contacts: [contact],
   }
 
-  expect render(0.0, [verdict]).count("a\u{fffd}[2K\u{fffd}\u{fffd}b") == 5
+  expect render(0.0, [verdict]).count("a\u{fffd}[2K\u{fffd}\u{fffd}b") == 6
 }

@@ -6,8 +6,8 @@ part review_rules
 import kinematics/motion { Motion }
 import kinematics/moves { are_attached_tools }
 import model/cell { Cell, Tool, ToolId, Volume }
-import model/runbook { Step, is_attached }
-import model/solids { Pose, Solid }
+import model/runbook { Step, is_attached, pivot_of }
+import model/solids { Solid }
 import ./encounter { Encounter, Tick, last_tick }
 
 // A tool that comes within the margin of a volume. `begins` is a fraction of the move, and
@@ -17,6 +17,7 @@ pub data Contact { tool: Text, volume: Text, begins: F64, clearance: F64 }
 pub data Verdict {
   number: Text,
   tools: List<Text>,                      // those that are attached on the move
+  guide: Text? = none,                    // the tool whose tip travels straight
   contacts: List<Contact>,                // in the order that they begin
   mounting_contacts: List<Contact> = [],  // of the tools that the step mounts, where it mounts them
 }
@@ -31,7 +32,8 @@ pub fn check_runbook(cell: Cell, steps: [Step]) -> List<Verdict> {
     if verdict.is_approved() { is_safe_step(cell, steps, index) }
   }
 
-  // A verdict lists exactly the attached tools, and exactly the contacts that they have.
+  // A verdict lists exactly the attached tools, the one that guides, and the contacts that they
+  // have.
   claim every index, verdict in result { is_verdict_on(cell, steps, index, verdict) }
 
   // No step is rejected because of a tool that isn't there.
@@ -54,22 +56,25 @@ pub fn check_runbook(cell: Cell, steps: [Step]) -> List<Verdict> {
       if not verdict.is_approved() { is_blocked_step(cell, steps, done) }
     }
 
+    moving = motion.between(move.from, move.to, move.pivot)
+    mounting = motion.between(move.to, move.to)
     verdict = Verdict {
       number: steps[index].number,
       tools: move.tools.map(id => cell.tools[id].name),
-      contacts: find_contacts(cell, move.tools, move.from, move.to),
-      mounting_contacts: find_contacts(cell, steps[index].attaches, move.to, move.to),
+      guide: steps[index].guide.map(guide => cell.tools[guide.tool].name),
+      contacts: find_contacts(cell, move.tools, moving),
+      mounting_contacts: find_contacts(cell, steps[index].attaches, mounting),
     }
 
     prove are_attached_tools(steps, index, move.tools)
     prove are_names_of(cell, move.tools, verdict.tools)
     prove is_verdict_on(cell, steps, index, verdict)
     prove if verdict.contacts.size > 0 {
-      is_contact_among(cell, move.tools, move.from, move.to, verdict.contacts[0])
+      is_contact_among(cell, move.tools, moving, verdict.contacts[0])
     }
 
     prove if verdict.mounting_contacts.size > 0 {
-      is_contact_among(cell, steps[index].attaches, move.to, move.to, verdict.mounting_contacts[0])
+      is_contact_among(cell, steps[index].attaches, mounting, verdict.mounting_contacts[0])
     }
 
     prove if not verdict.is_approved() { is_blocked_step(cell, steps, index) }
@@ -79,16 +84,15 @@ pub fn check_runbook(cell: Cell, steps: [Step]) -> List<Verdict> {
   verdicts
 }
 
-fn find_contacts(cell: Cell, tools: [ToolId], from: Pose, to: Pose) -> List<Contact> {
+fn find_contacts(cell: Cell, tools: [ToolId], motions: [Motion]) -> List<Contact> {
   claim if result.is_empty() {
     every id, tool in cell.tools {
-      if tools.has(id) { is_tool_clear(cell, tool, from, to) }
+      if tools.has(id) { is_tool_clear(cell, tool, motions) }
     }
   }
 
-  claim are_contacts_of(cell, tools, from, to, result)
+  claim are_contacts_of(cell, tools, motions, result)
 
-  motions = motion.between(from, to)
   var contacts = List<Contact>()
   spec are_distinct = cell.has_distinct_names() and tools.all_distinct(id => id)
   for tools_done, id in tools {
@@ -99,7 +103,7 @@ fn find_contacts(cell: Cell, tools: [ToolId], from: Pose, to: Pose) -> List<Cont
       }
     }
 
-    invariant every contact in contacts { is_contact_among(cell, tools, from, to, contact) }
+    invariant every contact in contacts { is_contact_among(cell, tools, motions, contact) }
     invariant every done in tools[..tools_done] {
       every volume in cell.volumes {
         done < cell.tools.size
@@ -118,7 +122,7 @@ fn find_contacts(cell: Cell, tools: [ToolId], from: Pose, to: Pose) -> List<Cont
             and any done in cell.volumes[..volumes_done] { contact.volume == done.name })
       }
 
-      invariant every contact in contacts { is_contact_among(cell, tools, from, to, contact) }
+      invariant every contact in contacts { is_contact_among(cell, tools, motions, contact) }
       invariant every done in tools[..tools_done] {
         every other in cell.volumes {
           done < cell.tools.size

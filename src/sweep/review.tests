@@ -1,5 +1,6 @@
 import random
-import model/solids { pose }
+import model/runbook { Guide }
+import model/solids { Pose, pose }
 
 fn ball(position: [F64; 3]) -> Solid { Solid { shape: :sphere(10.0), pose: pose(position) } }
 
@@ -114,6 +115,32 @@ test "a half turn's first contact and smallest clearance may come from different
 
   verdicts = check_runbook(cell, [step(0.0, attaches: [0]), step(0.0, 180.0)])
   expect summary(verdicts[1].contacts) == ["fork post 0.186 0.00"]
+}
+
+// The arm turns by 90 degrees about a tip at x = 500, and then back with its flange on a line.
+// Halfway, that's at (250, -250) instead of (146.4, -353.6), and puts the tip at (603.6, 103.6).
+test "every tool follows the path of the tip that guides its step" {
+  cell = Cell {
+    margin: 30.0,
+    volumes: [
+      post("by the arc", [146.45, -353.55, 40.0]),
+      post("by the tip", [603.55, 103.55, 40.0]),
+    ],
+    tools: [tool("camera", [ball([0.0; 3])]), tool("probe", [ball([500.0, 0.0, 0.0])])],
+  }
+
+  swing = Step {
+    number: "2",
+    pose: pose([500.0, -500.0, 0.0], [0.0, 0.0, 90.0]),
+    guide: Guide { tool: 1, tip: solids.vector([500.0, 0.0, 0.0]) },
+  }
+
+  verdicts = check_runbook(cell, [step(0.0, attaches: [0, 1]), swing, step(0.0)])
+  expect verdicts.map(verdict => verdict.guide) == [none, "probe", none]
+  expect summary(verdicts[1].contacts) == ["camera by the arc 0.462 20.00"]
+  expect verdicts[2].contacts.map(
+    contact => (contact.tool, contact.volume, contact.clearance.to_fixed(2))
+  ) == [("probe", "by the tip", "20.00")]
 }
 
 test "a tool that's mounted inside the margin rejects its step, and the move away" {

@@ -1,20 +1,27 @@
 // The terms that the claims in review.stet use. None of this is built into the program.
 part of review
 
+// Each way that the arm might get to the step at `index`, from where the step before left it.
+spec fn motions_to(steps: [Step], index: Int) -> List<Motion> {
+  step = steps.get(index) else return []
+  motion.between(steps[max(index - 1, 0)].pose, step.pose, pivot_of(step))
+}
+
+spec fn standing_at(step: Step) -> List<Motion> { motion.between(step.pose, step.pose) }
+
 // Whether each tool that's attached on the move to the step at `index` is clear of each volume, and
 // so is each tool that's mounted there.
 spec fn is_safe_step(cell: Cell, steps: [Step], index: Int) -> Bool {
   0 <= index < steps.size and every id, tool in cell.tools {
-    (from, to) = (steps[max(index - 1, 0)].pose, steps[index].pose)
-    (if is_attached(steps, index, id) { is_tool_clear(cell, tool, from, to) })
-      and (if steps[index].attaches.has(id) { is_tool_clear(cell, tool, to, to) })
+    (if is_attached(steps, index, id) { is_tool_clear(cell, tool, motions_to(steps, index)) })
+      and (if steps[index].attaches.has(id) {
+        is_tool_clear(cell, tool, standing_at(steps[index]))
+      })
   }
 }
 
-spec fn is_tool_clear(cell: Cell, tool: Tool, from: Pose, to: Pose) -> Bool {
-  every volume in cell.volumes {
-    is_clear_of(tool, volume, motion.between(from, to), cell.margin)
-  }
+spec fn is_tool_clear(cell: Cell, tool: Tool, motions: [Motion]) -> Bool {
+  every volume in cell.volumes { is_clear_of(tool, volume, motions, cell.margin) }
 }
 
 // Whether each part of the tool is cleared for every tick of each motion.
@@ -30,18 +37,24 @@ spec fn is_clear_of(tool: Tool, volume: Volume, motions: [Motion], margin: F64) 
   }
 }
 
-// Whether `verdict` names the attached tools, and has their contacts and those of the mounted ones.
+// Whether `verdict` names the attached tools and the one that guides, and has their contacts and
+// those of the mounted ones.
 spec fn is_verdict_on(cell: Cell, steps: [Step], index: Int, verdict: Verdict) -> Bool {
   opaque
 
   if index < 0 or index >= steps.size { return false }
-  (from, to) = (steps[max(index - 1, 0)].pose, steps[index].pose)
-  are_contacts_of(cell, steps[index].attaches, to, to, verdict.mounting_contacts)
+  are_contacts_of(cell, steps[index].attaches, standing_at(steps[index]), verdict.mounting_contacts)
+    and is_name_of_guide(cell, steps[index], verdict.guide)
     and any tools: List<ToolId> {
       are_attached_tools(steps, index, tools)
         and are_names_of(cell, tools, verdict.tools)
-        and are_contacts_of(cell, tools, from, to, verdict.contacts)
+        and are_contacts_of(cell, tools, motions_to(steps, index), verdict.contacts)
     }
+}
+
+spec fn is_name_of_guide(cell: Cell, step: Step, name: Text?) -> Bool {
+  guide = step.guide else return name is none
+  guide.tool < cell.tools.size and name == cell.tools[guide.tool].name
 }
 
 spec fn are_names_of(cell: Cell, tools: [ToolId], names: [Text]) -> Bool {
@@ -54,16 +67,15 @@ spec fn is_blocked_step(cell: Cell, steps: [Step], index: Int) -> Bool {
   opaque
 
   0 <= index < steps.size and any id, tool in cell.tools {
-    (from, to) = (steps[max(index - 1, 0)].pose, steps[index].pose)
-    (is_attached(steps, index, id) and is_tool_blocked(cell, tool, from, to))
-      or (steps[index].attaches.has(id) and is_tool_blocked(cell, tool, to, to))
+    (is_attached(steps, index, id) and is_tool_blocked(cell, tool, motions_to(steps, index)))
+      or (steps[index].attaches.has(id) and is_tool_blocked(cell, tool, standing_at(steps[index])))
   }
 }
 
-spec fn is_tool_blocked(cell: Cell, tool: Tool, from: Pose, to: Pose) -> Bool {
+spec fn is_tool_blocked(cell: Cell, tool: Tool, motions: [Motion]) -> Bool {
   any volume in cell.volumes {
     any tick: Tick {
-      is_some_part_blocked(tool, volume, motion.between(from, to), cell.margin, tick)
+      is_some_part_blocked(tool, volume, motions, cell.margin, tick)
     }
   }
 }
@@ -72,17 +84,16 @@ spec fn is_tool_blocked(cell: Cell, tool: Tool, from: Pose, to: Pose) -> Bool {
 spec fn are_contacts_of(
   cell: Cell,
   tools: [ToolId],
-  from: Pose,
-  to: Pose,
+  motions: [Motion],
   contacts: [Contact],
 ) -> Bool {
   opaque
 
-  (every contact in contacts { is_contact_among(cell, tools, from, to, contact) })
+  (every contact in contacts { is_contact_among(cell, tools, motions, contact) })
     and (every id, tool in cell.tools {
       if tools.has(id) {
         every volume in cell.volumes {
-          is_clear_or_listed(tool, volume, motion.between(from, to), cell.margin, contacts)
+          is_clear_or_listed(tool, volume, motions, cell.margin, contacts)
         }
       }
     })
@@ -98,19 +109,12 @@ spec fn has_distinct_pairs(contacts: [Contact]) -> Bool {
   contacts.all_distinct(contact => (contact.tool, contact.volume))
 }
 
-spec fn is_contact_among(
-  cell: Cell,
-  tools: [ToolId],
-  from: Pose,
-  to: Pose,
-  contact: Contact,
-) -> Bool {
+spec fn is_contact_among(cell: Cell, tools: [ToolId], motions: [Motion], contact: Contact) -> Bool {
   opaque
 
   any id, tool in cell.tools {
-    tools.has(id) and any volume in cell.volumes {
-      is_contact_of(contact, tool, volume, motion.between(from, to), cell.margin)
-    }
+    tools.has(id)
+      and any volume in cell.volumes { is_contact_of(contact, tool, volume, motions, cell.margin) }
   }
 }
 
