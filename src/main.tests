@@ -220,6 +220,47 @@ test "a runbook can't end by mounting a tool inside a volume" with scenarios {
   })
 }
 
+// Returns a cell with the given volumes and three tools. The probe's tip is 650 mm along the
+// flange's z axis, the torch's is off to one side and turned, and the camera has none.
+fn cell_with_guides(volumes: Str) -> Text {
+  probe = `{"mount": {"at": [0, 0, 50]}, "tip": {"at": [0, 0, 600]}, "parts": [`
+    + `{"shape": "cylinder", "radius": 30, "length": 100, "at": [0, 0, 50]},`
+    + `{"shape": "cylinder", "radius": 5, "length": 500, "at": [0, 0, 350]}]}`
+  torch = `{"mount": {"at": [0, 0, 100], "rpy": [0, 0, 90]},`
+    + `"tip": {"at": [100, 0, 200], "rpy": [0, 90, 0]},`
+    + `"parts": [{"shape": "sphere", "radius": 10, "at": [100, 0, 200]}]}`
+  camera =
+    `{"mount": {"at": [-90, 0, 0]}, "parts": [{"shape": "sphere", "radius": 40, "at": [0, 0, 0]}]}`
+  tools = "\"probe\": {probe}, \"torch\": {torch}, \"camera\": {camera}"
+  "\{\"margin\": 25, \"volumes\": {volumes}, \"tools\": \{{tools}}}"
+}
+
+test "a tip's path differs from the flange's between the same two poses" with scenarios {
+  volumes = `{"hose": {"shape": "cylinder", "radius": 20, "length": 1000,`
+    + `"at": [1120, 0, 380], "rpy": [90, 0, 0]},`
+    + `"lamp": {"shape": "sphere", "radius": 70, "at": [450, 0, 1050]}}`
+  runbook = """
+    10 at 350 0 500 rpy 0 90 0 attach probe
+    20 tip probe at 1000 0 500 rpy 0 180 0  # The probe swings upright about its still tip.
+    30 at 350 0 500 rpy 0 90 0 attach camera  # The same two poses, but the flange travels straight.
+    40 tip probe at 1000 0 500 rpy 0 180 0  # As step 20, but the camera rides along.
+    """
+
+  lines = [
+    "Step 10: approved, carrying no tool",
+    "Step 20: approved, carrying probe; guided by the tip of probe",
+    "Step 30: REJECTED, carrying probe",
+    "  probe and hose: contact begins at 21.2% of the move, smallest clearance 0.00 mm",
+    "Step 40: REJECTED, carrying probe, camera; guided by the tip of probe",
+    "  camera and lamp: contact begins at 36.0% of the move, smallest clearance 11.62 mm",
+  ]
+
+  with_files(runbook, cell_with_guides(volumes), () => {
+    expect run_command("runbook cell")
+      == reported(1, lines, "Runbook REJECTED: 2 of 4 steps approved.")
+  })
+}
+
 const samples = 200
 
 // Checks `contacts` against the clearance of each of `tools` at evenly spaced poses of the move.

@@ -1,12 +1,14 @@
 // Reads a runbook, which has one step on each line:
 //
 //     NUMBER [at X Y Z rpy ROLL PITCH YAW] [attach TOOL | detach TOOL]...  # comment
+//     NUMBER tip TOOL at X Y Z rpy ROLL PITCH YAW [attach TOOL | detach TOOL]...
 pub module
 
+import kinematics/tips
 import model/cell { Tool, ToolId }
-import model/runbook { Step }
+import model/runbook { Guide, Step }
 import model/solids { Pose }
-import ./numbers { is_in_range }
+import ./numbers { is_in_range, is_position_in_range }
 
 pub type Error = no_steps | on_line(line_number: Int, problem: Problem)
 
@@ -23,6 +25,9 @@ pub type Problem =
   | already_attached(Text)
   | not_attached(Text)
   | changed_twice(Text)
+  | no_tip(Text)
+  | bad_tip_move
+  | flange_out_of_range
   | line_break_in_step
   | line_break_in_comment
 
@@ -47,6 +52,9 @@ fn Problem.message(self) -> Text {
     :already_attached(name) => "'{name}' is already attached"
     :not_attached(name) => "'{name}' isn't attached"
     :changed_twice(name) => "'{name}' is changed twice in one step"
+    :no_tip(name) => "'{name}' has no tip"
+    :bad_tip_move => "'tip TOOL' needs 'at X Y Z rpy ROLL PITCH YAW'"
+    :flange_out_of_range => "the flange would end out of range"
     :line_break_in_step => "a step has an unusual line break, which could hide another step"
     :line_break_in_comment => "a comment has an unusual line break, which could hide a step"
   }
@@ -114,6 +122,9 @@ fn has_line_break(text: Str) -> Bool {
 
 const words_in_pose = 8
 
+// What a step says before its tool changes, and how many words that takes.
+type Movement { pose: Pose, guide: Guide? = none, word_count: Size }
+
 fn Reader.add_step(edit self, number: Str, words: [Str]) fails Problem {
   claim if succeeds {
     @steps.size == (old @steps).size + 1
@@ -125,17 +136,18 @@ fn Reader.add_step(edit self, number: Str, words: [Str]) fails Problem {
   if @step_numbers.has(number) { fail Problem.repeated_step_number(number) }
   if words.is_empty() { fail Problem.empty_step }
 
-  (pose, changes) = if words[0] == "at" {
-    (parse_pose(words), words[words_in_pose..])
-  } else {
-    (@steps.last()?.pose else fail Problem.no_first_pose, words)
+  Movement { pose, guide, word_count } = match words[0] {
+    "at" => Movement { pose: parse_pose(words), word_count: words_in_pose }
+    "tip" => @parse_tip_move(words)
+    else => Movement { pose: @flange(), word_count: 0 }
   }
 
-  var step = Step { number, pose }
+  changes = words[word_count..]
+  var step = Step { number, pose, guide }
   var at = 0
   while at < changes.size {
     invariant at <= changes.size and are_changes_of(changes[..at], @tools, step)
-    invariant step.number == number and identical(step.pose, pose)
+    invariant step.number == number and identical((step.pose, step.guide), (pose, guide))
     invariant step.attaches.all_distinct(id => id)
 
     @change_tool(edit step, changes[at], changes.get(at + 1))
@@ -145,6 +157,9 @@ fn Reader.add_step(edit self, number: Str, words: [Str]) fails Problem {
   @step_numbers.add(number)
   @steps.push(step)
 }
+
+// Where the last step left the flange.
+fn Reader.flange(self) -> Pose fails Problem { @steps.last()?.pose else fail Problem.no_first_pose }
 
 // Step numbers are labels such as 7, 010, 4.2 or 12a.
 fn is_step_number(word: Str) -> Bool {
@@ -160,6 +175,22 @@ fn parse_pose(words: [Str]) -> Pose fails Problem {
     [parse_number(x), parse_number(y), parse_number(z)],
     [parse_number(roll), parse_number(pitch), parse_number(yaw)],
   )
+}
+
+fn Reader.parse_tip_move(self, words: [Str]) -> Movement fails Problem {
+  name = words.get(1) else fail Problem.bad_tip_move
+  id = @tool_ids.get(name) else fail Problem.unknown_tool(name)
+  if not @attached.has(id) { fail Problem.not_attached(name) }
+  tip = @tools[id].mount.times(@tools[id].tip else fail Problem.no_tip(name))
+
+  (target, word_count) = match words[2..] {
+    ["at", _, _, _, "rpy", _, _, _, ..] => (parse_pose(words[2..]), words_in_pose)
+    else => fail Problem.bad_tip_move
+  }
+
+  pose = tips.flange_for(tip, target)
+  if not is_position_in_range(pose.at) { fail Problem.flange_out_of_range }
+  Movement { pose, guide: Guide { tool: id, tip: tip.at }, word_count: 2 + word_count }
 }
 
 fn parse_number(word: Str) -> F64 fails Problem {
@@ -215,9 +246,15 @@ spec fn is_step_of(
 ) -> Bool {
   step.number == number
     and if words.size > 0 and words[0] == "at" {
-      is_pose_of(words, step.pose) and are_changes_of(words[8..], tools, step)
+      step.guide is none
+        and is_pose_of(words, step.pose)
+        and are_changes_of(words[8..], tools, step)
+    } else if words.size > 0 and words[0] == "tip" {
+      is_tip_move_of(words, tools, step.pose, step.guide)
+        and are_changes_of(words[10..], tools, step)
     } else {
       earlier.last() is some(previous)
+        and step.guide is none
         and identical(step.pose, previous.pose)
         and are_changes_of(words, tools, step)
     }
@@ -229,6 +266,21 @@ spec fn is_pose_of(words: [[u8]], pose: Pose) -> Bool {
     and triple_of(words[1], words[2], words[3]) is some(position)
     and triple_of(words[5], words[6], words[7]) is some(angles)
     and identical(pose, solids.pose(position, angles))
+}
+
+// Whether `guide` has the named tool's tip, and `pose` is the flange's for the tip's target.
+spec fn is_tip_move_of(words: [[u8]], tools: [Tool], pose: Pose, guide: Guide?) -> Bool {
+  words.size >= 10
+    and guide is some(given)
+    and given.tool < tools.size
+    and tools[given.tool].name == words[1]
+    and tools[given.tool].tip is some(from_mount)
+    and identical(given.tip, tools[given.tool].mount.times(from_mount).at)
+    and words[2] == "at"
+    and any target: Pose {
+      is_pose_of(words[2..], target)
+        and identical(pose, tips.flange_for(tools[given.tool].mount.times(from_mount), target))
+    }
 }
 
 spec fn triple_of(a: [u8], b: [u8], c: [u8]) -> [F64; 3]? {

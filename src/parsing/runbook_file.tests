@@ -8,7 +8,8 @@ fn tool(name: Str) -> Tool {
   }
 }
 
-const tools: List<Tool> = [tool("probe"), tool("camera")]
+const probe = Tool { ..tool("probe"), mount: pose([0.0, 0.0, 50.0]), tip: pose([0.0, 0.0, 600.0]) }
+const tools: List<Tool> = [probe, tool("camera")]
 
 test "poses and tool changes are read, and a step without a pose stays where it is" {
   source = """
@@ -143,4 +144,50 @@ test "a tool change has to be possible" {
   expect problem("2 detach camera") == "line 2: 'camera' isn't attached"
   expect problem("2 detach probe attach probe") == "line 2: 'probe' is changed twice in one step"
   expect problem("2 detach probe\n3 attach probe") == "nothing"
+}
+
+const probe_guide = Guide { tool: 0, tip: solids.vector([0.0, 0.0, 650.0]) }
+
+test "a tip is moved to a pose, and guides its own step alone" {
+  source = """
+    1 at 0 0 0 rpy 0 0 0 attach probe
+    2 tip probe at 1 2 1000 rpy 0 0 0
+    3 attach camera
+    4 tip probe at 0 0 0 rpy 0 0 0 detach probe detach camera
+    """
+
+  raised = pose([1.0, 2.0, 350.0])
+  expect parse(source, tools)[1..] == [
+    Step { number: "2", pose: raised, guide: probe_guide },
+    Step { number: "3", pose: raised, attaches: [1] },
+    Step { number: "4", pose: pose([0.0, 0.0, -650.0]), guide: probe_guide, detaches: [0, 1] },
+  ]
+}
+
+test "a tip has to be on a tool that's attached during the move" {
+  move = "at 0 0 0 rpy 0 0 0"
+  expect problem("2 tip drill {move}") == "line 2: the cell has no tool named 'drill'"
+  expect problem("2 attach camera\n3 tip camera {move}") == "line 3: 'camera' has no tip"
+  expect problem("2 tip camera {move}") == "line 2: 'camera' isn't attached"
+  expect problem("2 detach probe\n3 tip probe {move} {each("", "attach probe")}")
+    == "line 3: 'probe' isn't attached"
+  expect parse("1 tip probe {move} attach probe", tools) fails :on_line(1, :not_attached("probe"))
+}
+
+test "a tip's move has to be whole, and to come before the tool changes" {
+  rest = each("", "probe", "probe detach probe", "probe at 0 0 0", "probe at 0 0 0 rpy 0 0")
+  expect problem("2 tip {rest}").starts_with("line 2: 'tip TOOL' needs 'at X Y Z")
+  expect problem("2 tip probe at 0 0 0 rpy 0 0 0 5").starts_with("line 2: unexpected '5'")
+  expect problem("2 {each("attach camera", "at 0 0 0 rpy 0 0 0")} tip probe at 0 0 0 rpy 0 0 0")
+    .starts_with("line 2: unexpected 'tip'")
+}
+
+test "the flange has to end in range, on each axis and at each side" {
+  (before, after) = each(("", "0 0 rpy 0 -90 0"), ("0", "0 rpy 90 0 0"), ("0 0", "rpy 180 0 0"))
+  expect problem("2 tip probe at {before} 999350 {after}") == "nothing"
+  expect problem("2 tip probe at {before} 999350.00001 {after}")
+    == "line 2: the flange would end out of range"
+  expect problem("2 tip probe at 0 0 -999350 rpy 0 0 0") == "nothing"
+  expect problem("2 tip probe at 0 0 -999350.00001 rpy 0 0 0")
+    == "line 2: the flange would end out of range"
 }
