@@ -2,6 +2,7 @@
 //
 //     NUMBER [at X Y Z rpy ROLL PITCH YAW] [attach TOOL | detach TOOL]...  # comment
 //     NUMBER tip TOOL at X Y Z rpy ROLL PITCH YAW [attach TOOL | detach TOOL]...
+//     NUMBER tip TOOL by X Y Z [rpy ROLL PITCH YAW] [attach TOOL | detach TOOL]...
 pub module
 
 import kinematics/tips
@@ -53,7 +54,8 @@ fn Problem.message(self) -> Text {
     :not_attached(name) => "'{name}' isn't attached"
     :changed_twice(name) => "'{name}' is changed twice in one step"
     :no_tip(name) => "'{name}' has no tip"
-    :bad_tip_move => "'tip TOOL' needs 'at X Y Z rpy ROLL PITCH YAW'"
+    :bad_tip_move =>
+      "'tip TOOL' needs 'at X Y Z rpy ROLL PITCH YAW' or 'by X Y Z [rpy ROLL PITCH YAW]'"
     :flange_out_of_range => "the flange would end out of range"
     :line_break_in_step => "a step has an unusual line break, which could hide another step"
     :line_break_in_comment => "a comment has an unusual line break, which could hide a step"
@@ -120,6 +122,7 @@ fn has_line_break(text: Str) -> Bool {
   ["\u{b}", "\u{c}", "\u{85}", "\u{2028}", "\u{2029}"].any(mark => text.contains(mark))
 }
 
+const words_in_position = 4
 const words_in_pose = 8
 
 // What a step says before its tool changes, and how many words that takes.
@@ -171,10 +174,7 @@ fn parse_pose(words: [Str]) -> Pose fails Problem {
   claim if succeeds { is_pose_of(words, result) }
 
   ["at", x, y, z, "rpy", roll, pitch, yaw, ..] = words else fail Problem.bad_pose
-  solids.pose(
-    [parse_number(x), parse_number(y), parse_number(z)],
-    [parse_number(roll), parse_number(pitch), parse_number(yaw)],
-  )
+  solids.pose(parse_triple(x, y, z), parse_triple(roll, pitch, yaw))
 }
 
 fn Reader.parse_tip_move(self, words: [Str]) -> Movement fails Problem {
@@ -185,12 +185,22 @@ fn Reader.parse_tip_move(self, words: [Str]) -> Movement fails Problem {
 
   (target, word_count) = match words[2..] {
     ["at", _, _, _, "rpy", _, _, _, ..] => (parse_pose(words[2..]), words_in_pose)
+    ["by", x, y, z, "rpy", roll, pitch, yaw, ..] => {
+      shift = solids.pose(parse_triple(x, y, z), parse_triple(roll, pitch, yaw))
+      (tips.shifted(@flange(), tip, shift), words_in_pose)
+    }
+    ["by", x, y, z, ..] if words.get(6) != "rpy" =>
+      (tips.shifted(@flange(), tip, solids.pose(parse_triple(x, y, z))), words_in_position)
     else => fail Problem.bad_tip_move
   }
 
   pose = tips.flange_for(tip, target)
   if not is_position_in_range(pose.at) { fail Problem.flange_out_of_range }
   Movement { pose, guide: Guide { tool: id, tip: tip.at }, word_count: 2 + word_count }
+}
+
+fn parse_triple(a: Str, b: Str, c: Str) -> [F64; 3] fails Problem {
+  [parse_number(a), parse_number(b), parse_number(c)]
 }
 
 fn parse_number(word: Str) -> F64 fails Problem {
@@ -250,8 +260,8 @@ spec fn is_step_of(
         and is_pose_of(words, step.pose)
         and are_changes_of(words[8..], tools, step)
     } else if words.size > 0 and words[0] == "tip" {
-      is_tip_move_of(words, tools, step.pose, step.guide)
-        and are_changes_of(words[10..], tools, step)
+      is_tip_move_of(words, tools, earlier, step.pose, step.guide)
+        and are_changes_of(words[tip_move_size(words)..], tools, step)
     } else {
       earlier.last() is some(previous)
         and step.guide is none
@@ -269,18 +279,37 @@ spec fn is_pose_of(words: [[u8]], pose: Pose) -> Bool {
 }
 
 // Whether `guide` has the named tool's tip, and `pose` is the flange's for the tip's target.
-spec fn is_tip_move_of(words: [[u8]], tools: [Tool], pose: Pose, guide: Guide?) -> Bool {
-  words.size >= 10
+spec fn is_tip_move_of(
+  words: [[u8]],
+  tools: [Tool],
+  earlier: [Step],
+  pose: Pose,
+  guide: Guide?,
+) -> Bool {
+  words.size >= tip_move_size(words)
     and guide is some(given)
     and given.tool < tools.size
     and tools[given.tool].name == words[1]
     and tools[given.tool].tip is some(from_mount)
     and identical(given.tip, tools[given.tool].mount.times(from_mount).at)
-    and words[2] == "at"
-    and any target: Pose {
-      is_pose_of(words[2..], target)
-        and identical(pose, tips.flange_for(tools[given.tool].mount.times(from_mount), target))
-    }
+    and target_of(words[2..], earlier, tools[given.tool].mount.times(from_mount)) is some(target)
+    and identical(pose, tips.flange_for(tools[given.tool].mount.times(from_mount), target))
+}
+
+spec fn tip_move_size(words: [[u8]]) -> Int {
+  if words.size > 6 and words[6] == "rpy" { 10 } else { 6 }
+}
+
+// Where the words after `tip TOOL` ask for the tip to end, in the cell.
+spec fn target_of(words: [[u8]], earlier: [Step], tip: Pose) -> Pose? {
+  if words.size < 4 { return none }
+  position = try triple_of(words[1], words[2], words[3])
+  has_angles = words.size >= 8 and words[4] == "rpy"
+  angles = if has_angles { try triple_of(words[5], words[6], words[7]) } else { [0.0; 3] }
+  written = solids.pose(position, angles)
+  if words[0] == "at" and has_angles { return written }
+  if words[0] != "by" { return none }
+  (try earlier.last()).pose.times(tip).times(written)
 }
 
 spec fn triple_of(a: [u8], b: [u8], c: [u8]) -> [F64; 3]? {

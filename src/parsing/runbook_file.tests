@@ -164,8 +164,51 @@ test "a tip is moved to a pose, and guides its own step alone" {
   ]
 }
 
+test "a tip is moved by a shift, from wherever the step before left it" {
+  source = """
+    1 at 10 20 30 rpy 0 0 0 attach probe
+    2 tip probe by 1 2 -100 attach camera
+    3 detach camera
+    4 tip probe by 0 0 0 rpy 0 0 90 detach probe
+    """
+
+  steps = parse(source, tools)
+  expect steps[1]
+    == Step { number: "2", pose: pose([11.0, 22.0, -70.0]), guide: probe_guide, attaches: [1] }
+  expect steps[3].guide == probe_guide and steps[3].detaches == [0]
+  expect (
+    steps[3].pose.transform_point(solids.vector([5.0, 0.0, 0.0]))
+      - solids.vector([11.0, 27.0, -70.0])
+  ).length() < 1e-9
+}
+
+test "'by' is only allowed after 'tip TOOL'" {
+  expect problem("2 {each("", "at 0 0 0 rpy 0 0 0", "tip probe by 0 0 0")} by 0 0 1")
+    .starts_with("line 2: unexpected 'by'")
+}
+
+test "a tool with a tip may be named by any of the runbook's own words" {
+  name = each("tip", "at", "by", "rpy", "attach", "detach")
+  source = "1 at 0 0 0 rpy 0 0 0 attach {name}\n2 tip {name} by 0 0 5 detach {name}"
+  expect parse(source, [Tool { ..probe, name }])[1]
+    == Step { number: "2", pose: pose([0.0, 0.0, 5.0]), guide: probe_guide, detaches: [0] }
+}
+
+test "each number in a tip's move has to be finite and in range" {
+  word = each("1,5", "NaN", "inf", "1e999", "-1000000.1")
+  move = each(
+    "at # 0 0 rpy 0 0 0",
+    "at 0 0 0 rpy 0 # 0",
+    "by 0 0 #",
+    "by 0 # 0 rpy 0 0 0",
+    "by 0 0 0 rpy # 0 0",
+  )
+  expect problem("2 tip probe {move.replace("#", word)}")
+    == "line 2: expected a number from -1000000 to 1000000, but found '{word}'"
+}
+
 test "a tip has to be on a tool that's attached during the move" {
-  move = "at 0 0 0 rpy 0 0 0"
+  move = each("at 0 0 0 rpy 0 0 0", "by 0 0 1")
   expect problem("2 tip drill {move}") == "line 2: the cell has no tool named 'drill'"
   expect problem("2 attach camera\n3 tip camera {move}") == "line 3: 'camera' has no tip"
   expect problem("2 tip camera {move}") == "line 2: 'camera' isn't attached"
@@ -175,9 +218,21 @@ test "a tip has to be on a tool that's attached during the move" {
 }
 
 test "a tip's move has to be whole, and to come before the tool changes" {
-  rest = each("", "probe", "probe detach probe", "probe at 0 0 0", "probe at 0 0 0 rpy 0 0")
+  rest = each(
+    "",
+    "probe",
+    "probe detach probe",
+    "probe at 0 0 0",
+    "probe at 0 0 0 rpy 0 0",
+    "probe to 0 0 0 rpy 0 0 0",
+    "probe by",
+    "probe by 0 0",
+    "probe by 0 0 0 rpy",
+    "probe by 0 0 0 rpy 0 0",
+  )
   expect problem("2 tip {rest}").starts_with("line 2: 'tip TOOL' needs 'at X Y Z")
-  expect problem("2 tip probe at 0 0 0 rpy 0 0 0 5").starts_with("line 2: unexpected '5'")
+  whole = each("at 0 0 0 rpy 0 0 0", "by 0 0 0", "by 0 0 0 rpy 0 0 0")
+  expect problem("2 tip probe {whole} 5").starts_with("line 2: unexpected '5'")
   expect problem("2 {each("attach camera", "at 0 0 0 rpy 0 0 0")} tip probe at 0 0 0 rpy 0 0 0")
     .starts_with("line 2: unexpected 'tip'")
 }
@@ -190,4 +245,11 @@ test "the flange has to end in range, on each axis and at each side" {
   expect problem("2 tip probe at 0 0 -999350 rpy 0 0 0") == "nothing"
   expect problem("2 tip probe at 0 0 -999350.00001 rpy 0 0 0")
     == "line 2: the flange would end out of range"
+}
+
+test "a flange at the limit isn't refused for rounding, or because its tip is beyond" (
+  yaw: Coordinate,
+) {
+  start = "2 at 1000000 -1000000 1000000 rpy {yaw / 7} {yaw / 3} {yaw}"
+  expect problem("{start}\n3 tip probe by 0 0 0\n4 tip probe by 0 0 0 rpy 0 0 {yaw}") == "nothing"
 }
