@@ -438,3 +438,54 @@ test "the verdicts on random files match a plain model of the sweep" (seed: u32)
     expect_contacts(model, mounted[index], plain_sweep.Move(to, to), verdict.mounting_contacts)
   }
 }
+
+test "the verdicts on random runbooks with tips match the plain model too" (seed: u32) {
+  var rng = random.new(seed)
+  model = plain_sweep.random_cell(edit rng)
+  changes = ["attach probe", "detach camera", "attach camera detach probe", "attach probe", ""]
+  carried: List<List<Text>> = [
+    ["camera"],
+    ["camera", "probe"],
+    ["probe"],
+    ["camera"],
+    ["camera", "probe"],
+  ]
+  mounted: List<List<Text>> = [["probe"], [], ["camera"], ["probe"], []]
+  var flange = plain_sweep.random_place(edit rng, 400)
+  var runbook = "9 {flange.in_runbook()} attach camera\n"
+  var expected = List<(Text?, plain_sweep.Move, plain_sweep.Move)>()
+  for index, tools in carried {
+    start = flange
+    written = plain_sweep.random_place(edit rng, 400)
+    guide: Text? = if rng.chance(0.8) { tools[rng.below(tools.size)] } else { none }
+    move = if guide is some(name) {
+      tip = model.tools[name].mount.placing(model.tools[name].tip)
+      from = start.placing(tip)
+      (words, to) = match rng.below(3) {
+        0 => (written.in_runbook(), written)
+        1 => (written.in_runbook("by"), from.placing(written))
+        else => (written.in_runbook("by").cut_text(" rpy").0, from.placing(written.without_turn()))
+      }
+
+      runbook.add("{index} tip {name} {words} {changes[index]}\n")
+      flange = to.placing(tip.reversed())
+      plain_sweep.Move.guided(from, to, tip)
+    } else {
+      runbook.add("{index} {written.in_runbook()} {changes[index]}\n")
+      flange = written
+      plain_sweep.Move(start, flange)
+    }
+
+    expected.push((guide, move, plain_sweep.Move(flange, flange)))
+  }
+
+  cell = cell_file.parse(model.json())
+  verdicts = review.check_runbook(cell, runbook_file.parse(runbook, cell.tools))
+  expect verdicts[1..].map(verdict => verdict.tools) == carried
+  for index, (guide, move, standing) in expected {
+    verdict = verdicts[index + 1]
+    expect verdict.guide == guide
+    expect_contacts(model, carried[index], move, verdict.contacts)
+    expect_contacts(model, mounted[index], standing, verdict.mounting_contacts)
+  }
+}

@@ -15,8 +15,8 @@ fn spun(point: Vector, axis: Vector, angle: F64) -> Vector {
   along + (point - along) * angle.cos() + axis.cross(point) * angle.sin()
 }
 
-// A position and an orientation as they're written, with the directions of its own three axes.
-pub type Place { at: Vector, rpy: Vector, own_axes: List<Vector> }
+// A position and the directions of its own three axes. It has an `rpy` unless it was worked out.
+pub type Place { at: Vector, rpy: Vector? = none, own_axes: List<Vector> }
 
 fn Place.new(at: Vector, rpy: Vector) -> Place {
   own_axes = axes.map(axis => {
@@ -38,6 +38,17 @@ fn Place.unturned(self, v: Vector) -> Vector {
 fn Place.outward(self, point: Vector) -> Vector { @turned(point) + @at }
 fn Place.inward(self, point: Vector) -> Vector { @unturned(point - @at) }
 
+pub fn Place.placing(self, inner: Place) -> Place {
+  Place { at: @outward(inner.at), own_axes: inner.own_axes.map(axis => @turned(axis)) }
+}
+
+// Returns the outer frame, as it's seen from this place.
+pub fn Place.reversed(self) -> Place {
+  Place { at: @inward(Vector.zero()), own_axes: axes.map(axis => @unturned(axis)) }
+}
+
+pub fn Place.without_turn(self) -> Place { Place(@at, Vector.zero()) }
+
 type Form = box | cylinder | sphere
 
 // A round body's radius is `half.x`, and a cylinder's length is twice `half.z`.
@@ -54,12 +65,17 @@ fn Body.distance_to(self, point: Vector) -> F64 {
   beyond.max(Vector.zero()).length()
 }
 
-pub data Tool { mount: Place, parts: List<Body> }
+pub data Tool { mount: Place, tip: Place, parts: List<Body> }
 
-// `angles` has one for each way around that the controller might take.
-pub type Move { from: Place, to: Place, axis: Vector, angles: List<F64> }
+// `guide` is what travels straight from `from` to `to`, and is placed from the flange. `angles` has
+// one for each way around that the controller might take.
+pub type Move { from: Place, to: Place, guide: Place, axis: Vector, angles: List<F64> }
 
 pub fn Move.new(from: Place, to: Place) -> Move {
+  Move.guided(from, to, Place(Vector.zero(), Vector.zero()))
+}
+
+pub fn Move.guided(from: Place, to: Place, guide: Place) -> Move {
   var sine = Vector.zero(), cosine = -0.5, unmoved = Vector.zero()
   for axis in axes {
     image = to.turned(from.unturned(axis))
@@ -71,20 +87,21 @@ pub fn Move.new(from: Place, to: Place) -> Move {
   angle = sine.length().atan2(cosine)
   axis = (if sine.length() > 1e-7 { sine } else { unmoved }).normalize_or_zero()
   is_half_turn = pi - angle <= F64(0.01).to_radians()
-  Move { from, to, axis, angles: if is_half_turn { [angle, angle - tau] } else { [angle] } }
+  Move { from, to, guide, axis, angles: if is_half_turn { [angle, angle - tau] } else { [angle] } }
 }
 
 pub fn Move.clearance_at(self, fraction: F64, tool: Tool, volume: Body) -> F64 {
-  flange = @from.at.mix(@to.at, fraction)
+  on_line = @from.at.mix(@to.at, fraction)
+  mount = @guide.reversed().placing(tool.mount)
   var least = F64.infinity()
   for angle in @angles {
     for part in tool.parts {
       gap = if part.form is :sphere {
-        center = spun(@from.turned(tool.mount.outward(part.place.at)), @axis, angle * fraction)
-        volume.distance_to(flange + center) - part.half.x
+        center = spun(@from.turned(mount.outward(part.place.at)), @axis, angle * fraction)
+        volume.distance_to(on_line + center) - part.half.x
       } else {
-        center = @from.unturned(spun(volume.place.at - flange, @axis, -angle * fraction))
-        part.distance_to(tool.mount.inward(center)) - volume.half.x
+        center = @from.unturned(spun(volume.place.at - on_line, @axis, -angle * fraction))
+        part.distance_to(mount.inward(center)) - volume.half.x
       }
 
       least = min(least, max(gap, 0.0))
@@ -96,7 +113,8 @@ pub fn Move.clearance_at(self, fraction: F64, tool: Tool, volume: Body) -> F64 {
 
 // No point of the tool goes farther than this on the whole move.
 pub fn Move.max_travel(self, tool: Tool) -> F64 {
-  reaches = tool.parts.map(part => tool.mount.outward(part.place.at).length() + part.half.length())
+  mount = @guide.reversed().placing(tool.mount)
+  reaches = tool.parts.map(part => mount.outward(part.place.at).length() + part.half.length())
   (@to.at - @from.at).length() + @angles[0] * 1.001 * (reaches.max() else 0.0)
 }
 
@@ -122,10 +140,13 @@ pub fn random_body(edit rng: Rng, is_sphere: Bool, reach: Int) -> Body {
 
 fn json_of(v: Vector) -> Text { "[{v.x}, {v.y}, {v.z}]" }
 
-fn Place.json_fields(self) -> Text { "\"at\": {json_of(@at)}, \"rpy\": {json_of(@rpy)}" }
+fn Place.written_rpy(self) -> Vector { @rpy else panic("this place was worked out") }
 
-pub fn Place.in_runbook(self) -> Text {
-  "at {@at.x} {@at.y} {@at.z} rpy {@rpy.x} {@rpy.y} {@rpy.z}"
+fn Place.json_fields(self) -> Text { "\"at\": {json_of(@at)}, \"rpy\": {json_of(@written_rpy())}" }
+
+pub fn Place.in_runbook(self, word: Str = "at") -> Text {
+  rpy = @written_rpy()
+  "{word} {@at.x} {@at.y} {@at.z} rpy {rpy.x} {rpy.y} {rpy.z}"
 }
 
 fn Body.json(self) -> Text {
@@ -140,7 +161,7 @@ fn Body.json(self) -> Text {
 
 fn Tool.json(self) -> Text {
   parts = @parts.map(part => part.json()).join(", ")
-  "\{\"mount\": \{{@mount.json_fields()}}, \"parts\": [{parts}]}"
+  "\{\"mount\": \{{@mount.json_fields()}}, \"tip\": \{{@tip.json_fields()}}, \"parts\": [{parts}]}"
 }
 
 pub data Cell { margin: F64, volumes: Map<Text, Body>, tools: Map<Text, Tool> }
@@ -161,7 +182,11 @@ pub fn random_cell(edit rng: Rng) -> Cell {
   for name in ["probe", "camera"] {
     var parts = List<Body>()
     for _ in 0..rng.between(1, 3) { parts.push(random_body(edit rng, has_round_tools, 200)) }
-    cell.tools[name] = Tool { mount: random_place(edit rng, 150), parts }
+    cell.tools[name] = Tool {
+      mount: random_place(edit rng, 150),
+      tip: random_place(edit rng, 200),
+      parts,
+    }
   }
 
   cell

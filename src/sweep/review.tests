@@ -1,4 +1,5 @@
 import random
+import kinematics/tips
 import model/runbook { Guide }
 import model/solids { Pose, pose }
 
@@ -196,6 +197,28 @@ test "rounding doesn't decide a verdict, at the largest positions and angles" (s
     beside[rng.below(3)] += 20.0 + gap
     cell = Cell { margin: 25.0, volumes: [post("post", beside)], tools: copy tools }
     steps = [Step { number: "1", pose: flange, attaches: [0] }, Step { number: "2", pose: flange }]
+    expect check_runbook(cell, steps).all(verdict => verdict.is_approved() == is_clear)
+  }
+}
+
+test "nor does rounding decide one for a ball that turns about a distant tip" (seed: u32) {
+  var rng = random.new(seed)
+  (from_mount, _) = random_exact_pose(edit rng, [0.0; 3])
+  (mount, _) = random_exact_pose(edit rng, [0.0; 3])
+  (target, center) = random_exact_pose(edit rng, [0.0; 3])
+  tip = mount.times(from_mount)
+  start = tips.flange_for(tip, target)
+  end = tips.flange_for(tip, tips.shifted(start, tip, pose([0.0; 3], [30.0, 40.0, 50.0])))
+  tools = [tool("arm", [Solid { shape: :sphere(10.0), pose: from_mount }], mount)]
+  steps = [
+    Step { number: "1", pose: start, attaches: [0] },
+    Step { number: "2", pose: end, guide: Guide { tool: 0, tip: tip.at } },
+  ]
+
+  for (gap, is_clear) in [(25.0, false), (25.0001, true)] {
+    var beside = copy center
+    beside[rng.below(3)] += 20.0 + gap
+    cell = Cell { margin: 25.0, volumes: [post("post", beside)], tools: copy tools }
     expect check_runbook(cell, steps).all(verdict => verdict.is_approved() == is_clear)
   }
 }
