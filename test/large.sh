@@ -1,5 +1,5 @@
 #!/bin/sh
-# Runs a long runbook in a crowded cell through the built program, $PROGRAM.
+# Runs two long runbooks in a crowded cell through the built program, $PROGRAM.
 set -eu
 
 # 200 posts stand in a row at y = 2000, and the probe reaches 1000 from the flange.
@@ -9,7 +9,8 @@ awk 'BEGIN {
     printf "%s\"post %d\": {\"shape\": \"cylinder\", \"radius\": 50, \"length\": 3000, \"at\": [%d, 2000, 0]}\n",
       (i ? "," : ""), i, i * 5000
   }
-  print "}, \"tools\": {\"probe\": {\"mount\": {\"at\": [0, 0, 0], \"rpy\": [0, 90, 0]}, \"parts\": ["
+  print "}, \"tools\": {\"probe\": {\"mount\": {\"at\": [0, 0, 0], \"rpy\": [0, 90, 0]},"
+  print "\"tip\": {\"at\": [0, 0, 990]}, \"parts\": ["
   print "{\"shape\": \"cylinder\", \"radius\": 5, \"length\": 990, \"at\": [0, 0, 495]},"
   print "{\"shape\": \"sphere\", \"radius\": 10, \"at\": [0, 0, 990]}]}}}"
 }' > cell.json
@@ -30,3 +31,24 @@ seq 10000 > expected
 sed -n 's/^Step \([0-9]*\):.*/\1/p' out | diff expected -
 test "$(grep -c '^  probe and post .* smallest clearance 10.00 mm$' out)" = 200
 test "$(tail -n 1 out)" = 'Runbook REJECTED: 9,800 of 10,000 steps approved.'
+
+# The tip goes up to each post, tilts in place with its ball 10 mm short of it, and backs away. Then
+# it tilts to and fro 46 times.
+awk 'BEGIN {
+  print "1 at 0 440 0 rpy 0 0 90 attach probe"
+  for (i = 1; i < 10000; i++) {
+    if (i % 50 == 0 || i % 50 == 3) move = sprintf("at %d 1430 0 rpy 0 90 90", int(i / 50) * 5000)
+    else if (i % 50 == 1) move = "by 0 0 500"
+    else move = sprintf("by 0 0 0 rpy %d 0 0", (i % 2 ? -60 : 60))
+    print i + 1, "tip probe", move
+  }
+}' > runbook
+
+code=0
+"$PROGRAM" runbook cell.json > out || code=$?
+test "$code" = 1
+
+sed -n 's/^Step \([0-9]*\):.*/\1/p' out | diff expected -
+test "$(grep -c '; guided by the tip of probe$' out)" = 9999
+test "$(grep -c '^  probe and post .* smallest clearance 10.00 mm$' out)" = 600
+test "$(tail -n 1 out)" = 'Runbook REJECTED: 9,400 of 10,000 steps approved.'
