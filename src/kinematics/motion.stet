@@ -35,7 +35,10 @@ pub fn between(start: Pose, end: Pose, pivot: Vector = Vector.zero()) -> List<Mo
 // Returns the flange's pose. `fraction` goes from 0 at the start of the motion to 1 at its end.
 pub fn Motion.pose_at(self, fraction: F64) -> Pose {
   turn = space.Quat.from_rotation_vector(@turn * fraction).times(@start_turn)
-  Pose { turn, at: @line_start + @travel * fraction - turn.rotate(@pivot) }
+  on_line = @line_start + @travel * fraction
+
+  // This is the sweep's inner loop, so a step without a tip skips the rotation.
+  Pose { turn, at: if @pivot == Vector.zero() { on_line } else { on_line - turn.rotate(@pivot) } }
 }
 
 // The highest speed that turning gives any point of `part`, whose pose is relative to the flange.
