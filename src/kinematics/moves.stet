@@ -13,6 +13,9 @@ pub fn plan(steps: [Step]) -> List<Move> {
   claim result.size == steps.size
   claim every index, move in result { is_move_to(steps, index, move) }
 
+  // The arm never jumps.
+  claim every index in 1..result.size { identical(result[index].from, result[index - 1].to) }
+
   var moves = List<Move>(), attached = Set<ToolId>()
   for index, step in steps {
     invariant moves.size == index and every done, move in moves { is_move_to(steps, done, move) }

@@ -7,7 +7,7 @@ pub module
 
 import kinematics/tips
 import model/cell { Tool, ToolId }
-import model/runbook { Guide, Step }
+import model/runbook { Guide, Step, is_attached }
 import model/solids { Pose }
 import ./numbers { is_in_range, is_position_in_range }
 
@@ -73,17 +73,24 @@ pub fn parse(source: Str, tools: [Tool]) -> List<Step> fails Error {
     every step in result { step.attaches.all_distinct(id => id) }
   }
 
+  // No step is guided by a tool that isn't there, or to a place beyond the sweep's precision.
+  claim if succeeds { are_guides_usable(result) }
+
   // A lone CR ends a line too, or a comment could hide the step after it.
   text = source.trim_prefix("\u{feff}").replace("\r\n", "\n").replace("\r", "\n")
   lines = text.lines()
+  prove lines == lines_of(source)
   var reader = Reader.new(tools)
   for index, line in lines {
     invariant identical(reader.tools, tools)
     invariant are_steps_of(written_steps(lines[..index]), tools, reader.steps)
+    invariant reader.has_usable_guides()
 
     reader.add_line(line) catch problem { fail Error.on_line(index + 1, problem) }
+    prove written_steps(lines[..index + 1]) == written_steps(lines[..index]) + written_steps([line])
   }
 
+  prove identical(written_steps(lines[..lines.size]), written_steps(lines_of(source)))
   if reader.steps.is_empty() { fail Error.no_steps }
   reader.steps
 }
@@ -101,7 +108,7 @@ type Reader {
   claim every step in @steps { step.attaches.all_distinct(id => id) }
 
 fn Reader.new(tools: [Tool]) -> Reader {
-  claim identical(result.tools, tools) and result.steps.is_empty()
+  claim identical(result.tools, tools) and result.steps.is_empty() and result.attached.is_empty()
 
   var tool_ids = Map<Text, ToolId>()
   for id, tool in tools { tool_ids[tool.name] = id }
@@ -109,6 +116,16 @@ fn Reader.new(tools: [Tool]) -> Reader {
 }
 
 fn Reader.add_line(edit self, line: Str) fails Problem {
+  spec written = line.bytes.cut('#').0.word_list()
+  claim if succeeds and written.size == 0 { identical(self, old self) }
+  claim if succeeds and written.size > 0 {
+    @steps.size == (old @steps).size + 1
+      and identical(@steps[..@steps.size - 1], old @steps)
+      and is_step_of(written[0], written[1..], @tools, old @steps, @steps[@steps.size - 1])
+  }
+
+  claim if succeeds and (old self).has_usable_guides() { @has_usable_guides() }
+
   (content, comment) = line.cut('#')
   if comment is some(text) and has_line_break(text) { fail Problem.line_break_in_comment }
   if has_line_break(content.trim()) { fail Problem.line_break_in_step }
@@ -135,6 +152,8 @@ fn Reader.add_step(edit self, number: Str, words: [Str]) fails Problem {
       and is_step_of(number, words, @tools, old @steps, @steps[@steps.size - 1])
   }
 
+  claim if succeeds and (old self).has_usable_guides() { @has_usable_guides() }
+
   if not is_step_number(number) { fail Problem.bad_step_number(number) }
   if @step_numbers.has(number) { fail Problem.repeated_step_number(number) }
   if words.is_empty() { fail Problem.empty_step }
@@ -152,11 +171,17 @@ fn Reader.add_step(edit self, number: Str, words: [Str]) fails Problem {
     invariant at <= changes.size and are_changes_of(changes[..at], @tools, step)
     invariant step.number == number and identical((step.pose, step.guide), (pose, guide))
     invariant step.attaches.all_distinct(id => id)
+    invariant every id: ToolId {
+      if @attached.has(id) {
+        step.attaches.has(id) or ((old @attached).has(id) and not step.detaches.has(id))
+      }
+    }
 
     @change_tool(edit step, changes[at], changes.get(at + 1))
     at += 2
   }
 
+  prove if (old self).has_usable_guides() { is_guide_usable(@steps, step) }
   @step_numbers.add(number)
   @steps.push(step)
 }
@@ -178,6 +203,11 @@ fn parse_pose(words: [Str]) -> Pose fails Problem {
 }
 
 fn Reader.parse_tip_move(self, words: [Str]) -> Movement fails Problem {
+  claim if succeeds {
+    is_tip_move_of(words, @tools, @steps, result.pose, result.guide)
+      and result.word_count == tip_move_size(words)
+  }
+
   name = words.get(1) else fail Problem.bad_tip_move
   id = @tool_ids.get(name) else fail Problem.unknown_tool(name)
   if not @attached.has(id) { fail Problem.not_attached(name) }
@@ -254,13 +284,16 @@ spec fn is_step_of(
   earlier: [Step],
   step: Step,
 ) -> Bool {
+  opaque
+
   step.number == number
     and if words.size > 0 and words[0] == "at" {
       step.guide is none
         and is_pose_of(words, step.pose)
         and are_changes_of(words[8..], tools, step)
     } else if words.size > 0 and words[0] == "tip" {
-      is_tip_move_of(words, tools, earlier, step.pose, step.guide)
+      words.size >= tip_move_size(words)
+        and is_tip_move_of(words, tools, earlier, step.pose, step.guide)
         and are_changes_of(words[tip_move_size(words)..], tools, step)
     } else {
       earlier.last() is some(previous)
@@ -286,6 +319,8 @@ spec fn is_tip_move_of(
   pose: Pose,
   guide: Guide?,
 ) -> Bool {
+  opaque
+
   words.size >= tip_move_size(words)
     and guide is some(given)
     and given.tool < tools.size
@@ -337,4 +372,30 @@ spec fn names_after(verb: [u8], words: [[u8]]) -> List<List<u8>> {
 spec fn are_named(names: [[u8]], tools: [Tool], ids: [ToolId]) -> Bool {
   ids.size == names.size
     and every index, id in ids { id < tools.size and tools[id].name == names[index] }
+}
+
+// Whether each guiding tool is attached during its move, and leaves the flange in range.
+spec fn are_guides_usable(steps: [Step]) -> Bool {
+  opaque
+
+  last = steps.last() else return true
+  are_guides_usable(steps[..steps.size - 1]) and is_guide_usable(steps[..steps.size - 1], last)
+}
+
+spec fn is_guide_usable(earlier: [Step], step: Step) -> Bool {
+  if step.guide is some(guide) {
+    is_attached(earlier, earlier.size, guide.tool)
+      and step.pose.at.x.abs() <= 1_000_000.000001
+      and step.pose.at.y.abs() <= 1_000_000.000001
+      and step.pose.at.z.abs() <= 1_000_000.000001
+  }
+}
+
+// The same of the steps so far, and each tool that the next step may name is attached.
+spec fn Reader.has_usable_guides(self) -> Bool {
+  opaque
+
+  are_guides_usable(@steps) and every id: ToolId {
+    if @attached.has(id) { is_attached(@steps, @steps.size, id) }
+  }
 }
