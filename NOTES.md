@@ -18,7 +18,7 @@ None.
    which that tip travels straight to the pose asked for.
 8. The arm never jumps: each move begins where the one before ended, whichever tips guide them and
    whichever tools are changed.
-9. A tip has no effect on the report or the exit code unless a step names it.
+9. A well-formed tip has no effect on the report or the exit code unless a step names it.
 
 ## Other rules
 - In a step that names a tip, that tip travels in a straight line. In any other, the flange does,
@@ -32,6 +32,8 @@ None.
   `by` follows, a number is bad, or `the flange would end out of range`. Its tool changes come next.
 - The flange is out of range if it ends beyond ±1,000,000 on any axis, by more than 0.000001 mm for
   rounding. The tip may end beyond that, and the flange may pass beyond it on the way.
+- Each `by` builds on the step before, so rounding adds up over a run of them, until the next `at`.
+  In a cell a few meters across, it's under 0.0000001 mm after 36,000 of them.
 - Contact begins where a tool enters the margin, since that's what rejects a move.
 - A tool exactly at the margin is rejected, since rounding can't tell it from one just inside. A
   tool within 0.00002 mm of the margin may count as at it. That grows to about 0.001 mm with shapes

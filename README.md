@@ -38,15 +38,33 @@ position. `rpy` is roll, pitch and yaw, about the fixed x, y and z axes in that 
 **The runbook** has one step on each line, and `#` starts a comment:
 
     NUMBER [at X Y Z rpy ROLL PITCH YAW] [attach TOOL | detach TOOL]...
+    NUMBER tip TOOL at X Y Z rpy ROLL PITCH YAW [attach TOOL | detach TOOL]...
+    NUMBER tip TOOL by X Y Z [rpy ROLL PITCH YAW] [attach TOOL | detach TOOL]...
 
-The arm moves its flange to the pose, and then changes tools. The flange travels in a straight line
-while it turns at an even rate, the shorter way around. The arm starts at the first step's pose with
-no tools, and a later step without a pose stays where it is.
+The arm moves, and then changes tools. In the first form, the pose is the flange's, which travels in
+a straight line while it turns at an even rate, the shorter way around. The arm starts at the first
+step's pose with no tools, and a later step without a pose stays where the flange is.
+
+With `tip TOOL`, it's that tool's tip that travels and turns like that, for this step alone, and the
+flange follows. `at` gives the tip's end pose in the cell. `by` places it from the tip as it stands
+when the move begins, just as a part is placed from a mount, and doesn't turn without `rpy`. These
+are from [examples/probing.runbook](examples/probing.runbook):
+
+    20 tip probe at 1300 -700 940 rpy 0 180 0  # The tip stops 40 mm above the press.
+    30 tip probe by 0 0 0 rpy 0 40 0           # The probe tilts about its still tip.
+    40 tip probe by 0 0 -100  detach probe     # It backs out along its own axis.
+
+The tool has to have a tip and be attached during the move, so the step that attaches it can't use
+it. The flange has to end within ±1,000,000 on each axis. The step's line names the tool:
+
+    Step 30: approved, carrying probe; guided by the tip of probe
 
 **The cell file** is JSON, like [examples/cell.json](examples/cell.json). It has the `margin`, and
 the `volumes` and `tools` by name. A volume is one shape, placed in the cell, and there has to be at
 least one. A tool has a `mount`, with its `at` and `rpy` from the flange, and `parts`, which are
-shapes placed from the mount. A shape's `at` is its center, and `rpy` can always be left out.
+shapes placed from the mount. It may have a `tip`, which is placed from the mount too, as in
+`"tip": {"at": [0, 0, 600], "rpy": [0, 0, 0]}`. A shape's `at` is its center, and `rpy` can always
+be left out.
 
 | `shape` | Its other fields |
 |-|-|
@@ -60,21 +78,23 @@ given. They cover every run that finishes.
 
 | Part | What's proved | Where the proof stops |
 |-|-|-|
-| The cell file | The cell has the file's margin, and each of its volumes, tools and parts, with their own sizes and places. A cell with no volume is refused, and nothing else that decodes is. | It begins once the JSON is decoded. |
-| The runbook | Each line with any words before its comment becomes one step, in order, with the number, pose and tool changes that it gives. No word is left over, and no two steps share a number. | It's about the runbooks that are accepted. |
-| Verdicts | Every step gets exactly one, in order and with its own number. It lists exactly the tools that an earlier step mounted and no step between removed. The searches behind it always end. | It doesn't say how soon they end. |
+| The cell file | The cell has the file's margin, and each of its volumes, tools, parts and tips, with their own sizes and places. A cell with no volume is refused, and nothing else that decodes is. | It begins once the JSON is decoded. |
+| The runbook | Each line with any words before its comment becomes one step, in order, with the number, pose, tip and tool changes that it gives. No word is left over, and no two steps share a number. A tool whose tip is named is attached during that move, and the flange's computed position at its end is in range, to within 0.000001 mm. | It's about the runbooks that are accepted. It doesn't say that the flange's computed pose puts the tip where it's asked to be. |
+| Verdicts | Every step gets exactly one, in order and with its own number. It lists exactly the tools that an earlier step mounted and no step between removed, and names the tool whose tip guides it, if any. Its move is computed from the flange's pose at the step before, with its own tip on the line, or else the flange. The searches behind it always end. | It doesn't say how soon they end, or that the computed path really joins the two poses. |
 | Approvals | No stretch of an approved move is skipped. For every part of every attached tool and every volume, the whole move is covered by spans whose computed clearance is above the margin. So is the place where a tool is mounted. | It doesn't say that the computed path or clearance is the true one. |
 | Rejections | Only a tool that's attached, or that the step mounts, can reject it. There's a pose where its computed clearance is at most the margin plus 0.00002 mm, or from which even the shortest span can't be shown to be clear. Each pair of a tool and a volume that isn't clear is listed once, earliest first. | The same. |
 | A contact's figures | It begins at such a pose, and every part is clear before that, on each way around. Its clearance is the least that's found for any part that isn't clear, on each way around, and is the computed clearance at some pose of the move. | It doesn't say that the search finds a part's closest pose. |
-| The report | Each verdict has one line, in order, with its number, its outcome and its tools. Each of its contacts, on the move and at mounting, has a line below it. No other line begins with "Step ", whatever the names are. The last line says "approved" just when every step is. | Control characters in a name are replaced. It doesn't cover the words and figures in a contact's line, the heading, or the last line's counts. |
+| The report | Each verdict has one line, in order, with its number, its outcome, its tools and any tool that guides it. Each of its contacts, on the move and at mounting, has a line below it. No other line begins with "Step ", whatever the names are. The last line says "approved" just when every step is. | Control characters in a name are replaced. It doesn't cover the words and figures in a contact's line, the heading, or the last line's counts. |
 | The command | The files named on the command line are the ones checked, and their report is all that's printed on standard output. The exit code is 0 just when the report is written and every step is approved, and 1 just when it's written and one is rejected. A file that's refused gets no report, and neither does a cell with no keep-out volume. | `--help` checks nothing, and exits with 0. |
 
-**The geometry is only tested:** the path, when a turn counts as a half turn, where the shapes are,
-that a span's computed clearance is never above the true one, and how close the figures are to the
-true ones. So it's the tests that show that an approved move is really clear, and that a safe move
-is approved. They use cases worked out by hand, volumes that are put in a tool's way, and random
-files against a plain model that shares no geometry with the program (src/plain_sweep.tests).
+**The geometry is only tested:** where the flange ends after a tip's move, the path, when a turn
+counts as a half turn, where the shapes are, that a span's computed clearance is never above the
+true one, and how close the figures are to the true ones. So it's the tests that show that an
+approved move is really clear, and that a safe move is approved. They use cases worked out by hand,
+volumes that are put in a tool's way, and random files against a plain model that shares no geometry
+with the program (src/plain_sweep.tests).
 
 **These are only tested too:** that well-formed files are accepted, that the other mistakes listed
-in NOTES.md and a missing field are refused, the wording of the report and of errors, and that a run
-finishes in good time. The ranges of numbers are checked at run time, as the files are read.
+in NOTES.md and a missing field are refused, that a tip which no step names has no effect, the
+wording of the report and of errors, and that a run finishes in good time. The ranges of numbers are
+checked at run time, as the files are read.

@@ -5,6 +5,7 @@ import ./plain_sweep
 
 const example_cell: Str = embed "../examples/cell.json"
 const example_runbook: Str = embed "../examples/inspection.runbook"
+const probing_runbook: Str = embed "../examples/probing.runbook"
 
 fn with_files(runbook: Str, cell: Str, scene: fn()) {
   scenarios.run(main, autostart: false, files: [("runbook", runbook), ("cell", cell)], scene)
@@ -217,6 +218,20 @@ test "a runbook can't end by mounting a tool inside a volume" with scenarios {
       "Step 1: REJECTED, carrying no tool",
       "  low and wall: contact begins as the tool is mounted, smallest clearance 0.00 mm",
     ]
+  })
+}
+
+test "the example of moves at a tip" with scenarios {
+  lines = [
+    "Step 10: approved, carrying no tool",
+    "Step 20: approved, carrying probe; guided by the tip of probe",
+    "Step 30: approved, carrying probe; guided by the tip of probe",
+    "Step 40: approved, carrying probe; guided by the tip of probe",
+  ]
+
+  with_files(probing_runbook, example_cell, () => {
+    expect run_command("runbook cell")
+      == reported(0, lines, "Runbook approved: 4 of 4 steps approved.")
   })
 }
 
