@@ -1,11 +1,13 @@
 # Notes
 
 ## Open questions about the spec
-None.
+- Should a run be allowed to leave out every volume? A volume that's left out is no keep-out volume,
+  so such a run would approve any runbook, against rule 6. It's refused, even if the cell has just
+  one volume.
 
 ## Rules that must always hold
-1. A move is approved only if every attached tool stays clear of every volume by the margin, along
-   the whole sweep and not just at its ends.
+1. A move is approved only if every attached tool stays clear of every keep-out volume by the
+   margin, along the whole sweep and not just at its ends.
 2. A tool counts as attached on every move after the step that mounts it, up to and including the
    move to the step that removes it, and on no other.
 3. Every step is in the report exactly once, in runbook order, with its original number.
@@ -13,12 +15,16 @@ None.
    smallest clearance is. A move that's plainly safe isn't rejected.
 5. A runbook is never passed by mistake: not if a step was rejected, and not if a part of either
    file wasn't understood.
-6. No report is ever printed for a cell that has no keep-out volume.
+6. No report is ever printed for a cell that has no keep-out volume, whether its file has none or
+   `--without` leaves none.
 7. A step that names a tip is approved only if every attached tool is clear along the whole path on
    which that tip travels straight to the pose asked for.
 8. The arm never jumps: each move begins where the one before ended, whichever tips guide them and
    whichever tools are changed.
 9. A well-formed tip has no effect on the report or the exit code unless a step names it.
+10. A volume that `--without` leaves out is no keep-out volume for that run, and never rejects a
+    step. Every other volume has exactly the contacts that it has without the option.
+11. A report names every volume that was left out, and no other.
 
 ## Other rules
 - In a step that names a tip, that tip travels in a straight line. In any other, the flange does,
@@ -41,6 +47,11 @@ None.
 - A tool is checked where it's mounted, though not on the move to that step, and that can reject the
   step. Otherwise a runbook could end with a tool inside a volume, and be approved.
 - `-h` and `--help` print the usage, check nothing and exit with 0, even when files are named.
+- Whatever comes straight after `--without` is a volume's name, even `-north` or `--help`.
+  `--without=lamp` works too.
+- A name that isn't one of the cell's volumes is refused with `the cell has no volume named 'lamb'`.
+  A run that leaves out every volume is refused with
+  `every volume is left out, but the cell must have at least one keep-out volume`.
 - A step number begins with a digit, and may have letters and dots, as in 010, 4.2 or 12a. Numbers
   needn't rise, but no two may be written the same.
 - Several tools may be attached at once. They aren't checked against each other.
@@ -54,8 +65,9 @@ None.
 - A cell file is refused if it has no keep-out volume, whatever the runbook holds, with
   `armcheck: FILE: volumes: must have at least one keep-out volume`. One volume is enough, however
   far it is from the arm. A cell with no tools is accepted, and so is a runbook that attaches none.
-- Only the first mistake in the files is reported. A lack of volumes counts after any other mistake
-  in the cell file, and before any in the runbook.
+- Only the first mistake is reported, in this order: one in the cell file, even in a volume that's
+  left out; a cell file with no volumes; the first name after a `--without` that isn't a volume's;
+  every volume being left out; and one in the runbook.
 - Only the orientation counts, and not how it's written: yaw 0 to 350 turns back by 10°, and 0 to 360
   doesn't turn. The same goes for `by`, so a yaw of 270 there turns back by 90°.
 - A rejection lists each pair of a tool and a volume once, earliest contact first.
