@@ -4,9 +4,11 @@ pub module
 import printf
 import sweep/review { Contact, Verdict }
 
-pub fn render(margin: F64, verdicts: [Verdict]) -> Text {
-  // Between the heading and the summary, each verdict has one line and then one for each contact.
-  claim is_report_on(verdicts, result.parts('\n'))
+// `left_out` names the volumes that weren't checked.
+pub fn render(margin: F64, verdicts: [Verdict], left_out: [Text] = []) -> Text {
+  // Under the heading, each volume that's left out has one line. Between those and the summary,
+  // each verdict has one line and then one for each contact.
+  claim is_report_on(verdicts, left_out, result.parts('\n'))
 
   // Whatever the names are, no other line can be taken for a step's.
   claim result.parts('\n').count(line => line.starts_with("Step ")) == verdicts.size
@@ -21,7 +23,8 @@ pub fn render(margin: F64, verdicts: [Verdict]) -> Text {
   }
 
   heading = "Tools must stay more than {margin} mm from every keep-out volume."
-  as_text([heading, ""] + body + ["", summary_line(verdicts)])
+  notices = left_out.map(name => "Left out of this check: {printable(name)}")
+  as_text([heading] + notices + [""] + body + ["", summary_line(verdicts, left_out.size)])
 }
 
 fn as_text(lines: [Text]) -> Text {
@@ -84,20 +87,26 @@ fn describe(contact: Contact, onset: Str) -> Text {
   "  " + printable("{contact.tool} and {contact.volume}: contact begins {onset}, {clearance}")
 }
 
-fn summary_line(verdicts: [Verdict]) -> Text {
+fn summary_line(verdicts: [Verdict], left_out_count: Size) -> Text {
   approved = verdicts.count(verdict => verdict.is_approved())
   outcome = if approved == verdicts.size { "approved" } else { "REJECTED" }
   steps = verdicts.size.with_noun("step", "steps")
-  "Runbook {outcome}: {approved.with_commas()} of {steps} approved."
+  volumes = left_out_count.with_noun("volume", "volumes")
+  caveat = if left_out_count == 0 { "" } else { ", with {volumes} left out" }
+  "Runbook {outcome}: {approved.with_commas()} of {steps} approved{caveat}."
 }
 
 // The rest of this file says what a report holds, for the claims on `render`.
 
 // `lines` ends with an empty one, which is what follows the last line break.
-pub spec fn is_report_on(verdicts: [Verdict], lines: [[u8]]) -> Bool {
-  lines.size >= 5
+pub spec fn is_report_on(verdicts: [Verdict], left_out: [Text], lines: [[u8]]) -> Bool {
+  lines.size >= 5 + left_out.size
     and lines[lines.size - 1] == ""
-    and are_entries_for(verdicts, lines[2..lines.size - 3])
+    and (every index, name in left_out {
+      lines[1 + index] == "Left out of this check: " + printf.replace_control_chars(name).bytes
+    })
+    and lines[1 + left_out.size] == ""
+    and are_entries_for(verdicts, lines[2 + left_out.size..lines.size - 3])
     and lines[lines.size - 2].starts_with(
       if verdicts.all(verdict => verdict.is_approved()) {
         "Runbook approved: "

@@ -75,3 +75,25 @@ test "a name can't redraw the terminal, wherever it's shown" {
 
   expect render(0.0, [verdict]).count("a\u{fffd}[2K\u{fffd}\u{fffd}b") == 6
 }
+
+test "each volume that's left out has a line under the heading, and the last line counts them" {
+  verdicts = [Verdict { number: "1", tools: [], contacts: [] }]
+  expect render(5.0, verdicts, left_out: ["side guard", "lamp"]) == """
+    Tools must stay more than 5 mm from every keep-out volume.
+    Left out of this check: side guard
+    Left out of this check: lamp
+
+    Step 1: approved, carrying no tool
+
+    Runbook approved: 1 of 1 step approved, with 2 volumes left out.
+
+    """
+
+  expect render(5.0, verdicts, left_out: ["lamp"]).ends_with(" approved, with 1 volume left out.\n")
+}
+
+test "the name of a volume that's left out can't add a line, or redraw the terminal" {
+  verdicts = [Verdict { number: "1", tools: [], contacts: [] }]
+  expect render(0.0, verdicts, left_out: ["x\u{1b}[2K\nStep 2: approved"]).lines()[1..3]
+    == ["Left out of this check: x\u{fffd}[2K\u{fffd}Step 2: approved", ""]
+}
