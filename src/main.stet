@@ -1,4 +1,4 @@
-// armcheck RUNBOOK CELL
+// armcheck [--without VOLUME]... RUNBOOK CELL
 //
 // Reads both files, passes them through the layers, and prints the report.
 import cli
@@ -6,6 +6,7 @@ import io
 import system
 import model/cell { Cell }
 import model/runbook { Step }
+import model/setup { Setup }
 import parsing/cell_file
 import parsing/runbook_file
 import reporting/report
@@ -14,11 +15,16 @@ import sweep/review
 // Checks that each attached tool stays clear of every keep-out volume, all along each move of a
 // robot arm's runbook. Exits with 0 if every step is approved, and with 1 if any is rejected.
 data Options {
-  runbook: cli.File,  // the steps, one on each line
-  cell: cli.File,     // the margin, the keep-out volumes and the tools, in JSON
+  runbook: cli.File,           // the steps, one on each line
+  cell: cli.File,              // the margin, the keep-out volumes and the tools, in JSON
+  without: List<cli.AnyText>,  // leave this volume out of the cell, for this run
 }
 
-Options is cli.Cli { runbook as "RUNBOOK", cell as "CELL" }
+Options is cli.Cli {
+  runbook as "RUNBOOK", cell as "CELL", without as "--without VOLUME"
+}
+
+fn Options.names_to_leave_out(self) -> List<Text> { @without.map(name => name.text()) }
 
 // The ways that a run can fail. Each one holds the message for the user.
 type Failure = bad_input(Text) | write_failed(Text)
@@ -31,6 +37,10 @@ fn read_cell(path: Path) -> Cell {
   }
 }
 
+fn set_up(take whole: Cell, names: [Text]) -> Setup {
+  setup.leave_out(whole, names) catch e { fail Failure.bad_input(e.message()) }
+}
+
 fn read_steps(path: Path, cell: Cell) -> List<Step> {
   source = io.read_text(path) catch e { fail Failure.bad_input("{e.unquoted()}") }
   runbook_file.parse(source, cell.tools) catch e { fail Failure.bad_input("{path}: {e.message()}") }
@@ -38,18 +48,20 @@ fn read_steps(path: Path, cell: Cell) -> List<Step> {
 
 // Prints the report, and returns whether every step is approved.
 fn run(options: Options) -> Bool {
-  // What's checked is what the two files hold, and the report and the answer both come from that.
+  // What's checked is what the two files hold, less the volumes that are named. The report and the
+  // answer both come from that.
   claim if succeeds {
     any io.read(cell_path, _) returned cell_source {
       any io.read_text(runbook_path, _) returned runbook_source {
         cell_path == options.cell.path()
           and runbook_path == options.runbook.path()
-          and cell_file.parse(cell_source) returns cell
-          and runbook_file.parse(runbook_source, cell.tools) returns steps
+          and cell_file.parse(cell_source) returns whole
+          and setup.leave_out(whole, options.names_to_leave_out()) returns this_run
+          and runbook_file.parse(runbook_source, whole.tools) returns steps
           and any review.check_runbook(checked_cell, checked_steps) returned verdicts {
-            identical(checked_cell, cell)
+            identical(checked_cell, this_run.cell)
               and identical(checked_steps, steps)
-              and io.printed() == report.render(cell.margin, verdicts).bytes
+              and io.printed() == report.render(whole.margin, verdicts, this_run.left_out).bytes
               and result == verdicts.all(verdict => verdict.is_approved())
           }
       }
@@ -60,18 +72,19 @@ fn run(options: Options) -> Bool {
   claim before review.check_runbook(checked_cell, _) { checked_cell.volumes.size >= 1 }
   claim io.printed() == "".bytes or review.check_runbook returned _
 
-  // It only gives up for a reason, and prints no report on files that it can't use.
+  // It only gives up for a reason, and prints no report on input that it can't use.
   claim (fails :bad_input(_))
     == (io.read failed _
       or io.read_text failed _
       or cell_file.parse failed _
+      or setup.leave_out failed _
       or runbook_file.parse failed _)
   claim (fails :write_failed(_)) == (io.write_stdout failed _)
   claim if fails :bad_input(_) { io.write_stdout never called and io.printed() == "".bytes }
 
-  cell = read_cell(options.cell.path())
+  Setup { cell, left_out } = set_up(read_cell(options.cell.path()), options.names_to_leave_out())
   verdicts = review.check_runbook(cell, read_steps(options.runbook.path(), cell))
-  io.write_stdout(report.render(cell.margin, verdicts)) catch e {
+  io.write_stdout(report.render(cell.margin, verdicts, left_out)) catch e {
     fail Failure.write_failed("the report is incomplete: {e.text()}")
   }
 
@@ -84,7 +97,7 @@ fn report_error(exit_code: u8, message: Str) -> u8 {
 }
 
 fn main() -> u8 {
-  // The files are those on the command line, and they're checked once.
+  // The files and the names are those on the command line, and they're checked once.
   claim before run(options) {
     any cli.read<Options>(_, _, _, _, _) returned given { identical(options, given) }
   }

@@ -134,8 +134,10 @@ test "help prints the usage and checks nothing, even when files are named" with 
   with_files(example_runbook, each(example_cell, cell_with_tip("\{}")), () => {
     usage = run_command("--help").stdout
     expect usage.contains("usage") and not usage.contains("Step ")
+    expect usage.contains("--without VOLUME")
     expect run_command(each("-h", "runbook cell -h", "runbook cell --help", "-h runbook absent"))
       == CommandResult { exit_code: 0, stdout: usage }
+    expect run_command("--without lamb -h") == CommandResult { exit_code: 0, stdout: usage }
   })
 }
 
@@ -398,6 +400,153 @@ test "a step that can't be guided by its tip gets exit code 2, and no report" wi
   cell = cell_with_guides(`{"lamp": {"shape": "sphere", "radius": 50, "at": [0, 5000, 0]}}`)
   with_files("10 at 0 0 0 rpy 0 0 0 {rest}\n", cell, () => {
     expect run_command("runbook cell") == refusal("runbook: {message}")
+  })
+}
+
+// The result of a run that leaves out these volumes and reports these lines, with a margin of 25.
+fn reported_without(
+  left_out: [Str],
+  exit_code: u8,
+  step_lines: [Str],
+  summary: Str,
+) -> CommandResult {
+  var heading = "Tools must stay more than 25 mm from every keep-out volume.\n"
+  for name in left_out { heading.add("Left out of this check: {name}\n") }
+  CommandResult { exit_code, stdout: "{heading}\n{step_lines.join("\n")}\n\n{summary}\n" }
+}
+
+test "a volume that's left out rejects no step, and the others still do" with scenarios {
+  lines = [
+    "Step 10: approved, carrying no tool",
+    "Step 20: REJECTED, carrying probe",
+    "  probe and column: contact begins at 39.6% of the move, smallest clearance 0.00 mm",
+    "Step 30: approved, carrying probe",
+    "Step 40: approved, carrying probe, camera",
+    "Step 50: approved, carrying probe, camera",
+    "Step 60: approved, carrying camera",
+  ]
+
+  summary = "Runbook REJECTED: 5 of 6 steps approved, with 1 volume left out."
+  with_files(example_runbook, example_cell, () => {
+    command = each(
+      "runbook cell --without lamp",
+      "runbook --without lamp cell",
+      "--without=lamp runbook cell",
+    )
+    expect run_command(command) == reported_without(["lamp"], 1, lines, summary)
+  })
+}
+
+test "a runbook is approved once all that's in its way is left out" with scenarios {
+  lines = [
+    "Step 10: approved, carrying no tool",
+    "Step 20: approved, carrying probe",
+    "Step 30: approved, carrying probe",
+    "Step 40: approved, carrying probe, camera",
+    "Step 50: approved, carrying probe, camera",
+    "Step 60: approved, carrying camera",
+  ]
+
+  summary = "Runbook approved: 6 of 6 steps approved, with 2 volumes left out."
+  with_files(example_runbook, example_cell, () => {
+    expect run_command("--without lamp --without column runbook cell")
+      == reported_without(["column", "lamp"], 0, lines, summary)
+  })
+}
+
+const guarded_cell = `{"margin": 25, "volumes": {`
+  + `"side guard": {"shape": "sphere", "radius": 10, "at": [0, 30, 0]},`
+  + `"side": {"shape": "sphere", "radius": 10, "at": [500, 0, 0]},`
+  + `"guard": {"shape": "sphere", "radius": 10, "at": [0, -40, 0]},`
+  + `"crane": {"shape": "sphere", "radius": 10, "at": [0, 0, 9000]}},`
+  + `"tools": {"probe": {"mount": {"at": [0, 0, 0]}, "tip": {"at": [500, 0, 0]},`
+  + `"parts": [{"shape": "sphere", "radius": 10, "at": [0, 0, 0]}]}}}`
+
+test "a name with a space is one name, and naming it twice is as naming it once" with scenarios {
+  lines = [
+    "Step 1: REJECTED, carrying no tool",
+    "  probe and guard: contact begins as the tool is mounted, smallest clearance 20.00 mm",
+    "Step 2: REJECTED, carrying probe",
+    "  probe and guard: contact begins at 0.0% of the move, smallest clearance 20.00 mm",
+    "  probe and side: contact begins at 45.5% of the move, smallest clearance 0.00 mm",
+  ]
+
+  summary = "Runbook REJECTED: 0 of 2 steps approved, with 1 volume left out."
+  with_files("1 at 0 0 0 rpy 0 0 0 attach probe\n2 at 1000 0 0 rpy 0 0 0\n", guarded_cell, () => {
+    expect run_command("runbook cell --without 'side guard' --without 'side guard'")
+      == reported_without(["side guard"], 1, lines, summary)
+  })
+}
+
+test "volumes that are left out are listed in the cell's order, near a tool or not" with scenarios {
+  runbook = "1 at 0 0 0 rpy 0 0 0 attach probe\n2 tip probe by 0 0 0 rpy 0 0 90 detach probe\n"
+  lines = [
+    "Step 1: approved, carrying no tool",
+    "Step 2: approved, carrying probe; guided by the tip of probe",
+  ]
+
+  summary = "Runbook approved: 2 of 2 steps approved, with 3 volumes left out."
+  with_files(runbook, guarded_cell, () => {
+    expect run_command("--without crane runbook cell --without 'side guard' --without guard")
+      == reported_without(["side guard", "guard", "crane"], 0, lines, summary)
+  })
+}
+
+test "any name that a cell can have can be left out" with scenarios {
+  name = each("-north", "--help", "--", "a,b", "a=b", " lamp ", "Lämpchen", "../x")
+  with_files(example_runbook, example_cell.replace(`"lamp"`, "\"{name}\""), () => {
+    expect run_command("--without '{name}' runbook cell").stdout.lines()[1..3]
+      == ["Left out of this check: {name}", ""]
+  })
+}
+
+test "the first unknown volume is refused, before any mistake in the runbook" with scenarios {
+  with_files(
+    each(example_runbook, "10 at 600 0 1150 rpy 0 90 -60 attach drill\n"),
+    example_cell,
+    () => {
+      files = each("runbook cell", "absent cell")
+      expect run_command("{files} --without lamp --without Column --without lamb")
+        == refusal("the cell has no volume named 'Column'")
+      expect run_command("{files} --without probe")
+        == refusal("the cell has no volume named 'probe'")
+      expect run_command("{files} --without ''") == refusal("the cell has no volume named ''")
+    },
+  )
+}
+
+test "a mistake in the cell file comes first, even in a volume that's left out" with scenarios {
+  with_files(example_runbook, example_cell.replace(`"radius": 120`, `"radius": 0`), () => {
+    write_file("bare", cell_with_tip("\{}"))
+    name = each("lamp", "lamb")
+    expect run_command("runbook cell --without {name}")
+      == refusal("cell: volumes.lamp.radius: must be above 0, and at most 1000000")
+    expect run_command("runbook bare --without {name}")
+      == refusal("bare: volumes: must have at least one keep-out volume")
+  })
+}
+
+test "--without needs a name" with scenarios {
+  with_files(example_runbook, example_cell, () => {
+    result = run_command(
+      each(
+        "runbook cell --without",
+        "--without lamp runbook cell --without",
+        "--without runbook cell",
+        "runbook cell --without --without lamp",
+      )
+    )
+
+    expect result.exit_code == 2 and result.stdout.is_empty()
+  })
+}
+
+test "leaving out every volume is refused, whatever the runbook holds" with scenarios {
+  refused = refusal("every volume is left out, but the cell must have at least one keep-out volume")
+  with_files(each(example_runbook, move_with_tip, move_without_tools, ""), example_cell, () => {
+    write_file("walled", cell_with_tip(one_wall))
+    expect run_command("runbook cell --without lamp --without press --without column") == refused
+    expect run_command("runbook walled --without wall --without wall") == refused
   })
 }
 
