@@ -653,3 +653,48 @@ test "the verdicts on random runbooks with tips match the plain model too" (seed
     expect_contacts(model, mounted[index], standing, verdict.mounting_contacts)
   }
 }
+
+// Returns what `report` becomes if the volumes in `left_out` are gone. It works on the words alone.
+fn less_volumes(report: Str, left_out: [Text]) -> CommandResult {
+  lines = report.lines()
+  kept = lines[2..lines.size - 2].filter(
+    line => not left_out.any(name => line.contains(" and {name}: contact begins "))
+  )
+  var stdout = "{lines[0]}\n", steps = 0, approved = 0
+  for name in left_out { stdout.add("Left out of this check: {name}\n") }
+  stdout.add("\n")
+  for index, line in kept {
+    is_step = line.starts_with("Step ")
+    is_clear = is_step and (index + 1 == kept.size or kept[index + 1].starts_with("Step "))
+    stdout.add(line.replace("REJECTED", if is_clear { "approved" } else { "REJECTED" }) + "\n")
+    if is_step { steps += 1 }
+    if is_clear { approved += 1 }
+  }
+
+  (word, exit_code) = if approved == steps { ("approved", 0) } else { ("REJECTED", 1) }
+  count = if left_out.size == 1 { "1 volume" } else { "{left_out.size} volumes" }
+  stdout.add("\nRunbook {word}: {approved} of {steps} steps approved, with {count} left out.\n")
+  CommandResult { exit_code, stdout }
+}
+
+test "on random files, the report loses just the contacts of what's left out" (seed: u32)
+    with scenarios {
+  var rng = random.new(seed)
+  var model = plain_sweep.random_cell(edit rng)
+  model.volumes["guard"] = plain_sweep.random_body(edit rng, false, 400)
+  model.volumes["twin"] = model.volumes["press"]  // Their contacts tie.
+  var runbook = ""
+  for index, changes in ["attach probe", "attach camera", "detach probe"] {
+    runbook.add("{index} {plain_sweep.random_place(edit rng, 400).in_runbook()} {changes}\n")
+  }
+
+  var names = model.volumes.keys()
+  rng.shuffle(edit names)
+  names.truncate(rng.between(1, 3))
+  options = names.map(name => "--without {name}").join(" ")
+  left_out = model.volumes.keys().filter(name => names.has(name))
+  with_files(runbook, model.json(), () => {
+    expect run_command("runbook cell {options}")
+      == less_volumes(run_command("runbook cell").stdout, left_out)
+  })
+}

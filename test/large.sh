@@ -1,5 +1,6 @@
 #!/bin/sh
-# Runs two long runbooks in a crowded cell through the built program, $PROGRAM.
+# Runs two long runbooks in a crowded cell through the built program, $PROGRAM, and then leaves
+# thousands of volumes out of a huge one.
 set -eu
 
 # 200 posts stand in a row at y = 2000, and the probe reaches 1000 from the flange.
@@ -52,3 +53,23 @@ sed -n 's/^Step \([0-9]*\):.*/\1/p' out | diff expected -
 test "$(grep -c '; guided by the tip of probe$' out)" = 9999
 test "$(grep -c '^  probe and post .* smallest clearance 10.00 mm$' out)" = 600
 test "$(tail -n 1 out)" = 'Runbook REJECTED: 9,400 of 10,000 steps approved.'
+
+# 20,000 pins stand along the x axis, and the ball runs through them all. Only pin 0 stays.
+awk 'BEGIN {
+  print "{\"margin\": 25, \"volumes\": {"
+  for (i = 0; i < 20000; i++) {
+    printf "%s\"pin%d\": {\"shape\": \"sphere\", \"radius\": 1, \"at\": [%d, 0, 0]}\n", (i ? "," : ""), i, i * 10
+  }
+  print "}, \"tools\": {\"ball\": {\"mount\": {\"at\": [0, 0, 0]},"
+  print "\"parts\": [{\"shape\": \"sphere\", \"radius\": 10, \"at\": [0, 0, 0]}]}}}"
+}' > cell.json
+printf '1 at 200000 0 0 rpy 0 0 0 attach ball\n2 at 0 0 0 rpy 0 0 0\n' > runbook
+
+code=0
+"$PROGRAM" runbook cell.json $(seq -f '--without pin%g' 19999 -1 1) > out || code=$?
+test "$code" = 1
+
+seq 19999 > expected
+sed -n 's/^Left out of this check: pin//p' out | diff expected -
+test "$(sed -n 's/^  ball and \(.*\): .*/\1/p' out)" = pin0
+test "$(tail -n 1 out)" = 'Runbook REJECTED: 1 of 2 steps approved, with 19,999 volumes left out.'
