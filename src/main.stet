@@ -24,7 +24,12 @@ Options is cli.Cli {
   runbook as "RUNBOOK", cell as "CELL", without as "--without VOLUME"
 }
 
-fn Options.names_to_leave_out(self) -> List<Text> { @without.map(name => name.text()) }
+fn Options.names_to_leave_out(self) -> List<Text> {
+  claim result.size == @without.size
+  claim every index, name in @without { result[index] == name.text() }
+
+  @without.map(name => name.text())
+}
 
 // The ways that a run can fail. Each one holds the message for the user.
 type Failure = bad_input(Text) | write_failed(Text)

@@ -17,6 +17,29 @@ pub fn Error.message(self) -> Text {
 }
 
 pub fn leave_out(take whole: Cell, names: [Text]) -> Setup fails Error {
+  // Just the named volumes go, and they're listed in the cell's order. All else stays as it was.
+  claim if succeeds {
+    identical(result.cell.volumes, (old whole).volumes.filter(volume => not names.has(volume.name)))
+      and identical(result.cell.margin, (old whole).margin)
+      and identical(result.cell.tools, (old whole).tools)
+      and result.left_out
+        == (old whole).volumes.map(volume => volume.name).filter(name => names.has(name))
+  }
+
+  // No volume goes unchecked without being listed, and none is listed but still checked.
+  claim if succeeds {
+    every volume in (old whole).volumes {
+      result.left_out.has(volume.name) != result.cell.volumes.any(kept => identical(kept, volume))
+    }
+  }
+
+  claim if succeeds { result.cell.volumes.size >= 1 }
+
+  // It's refused just when a name is unknown, or no volume would stay.
+  claim succeeds
+    == (names.all(name => has_volume(old whole, name))
+      and (old whole).volumes.any(volume => not names.has(volume.name)))
+
   known = Set.of(whole.volumes.map(volume => volume.name))
   if names.first_where(name => not known.has(name)) is some(unknown) {
     fail Error.unknown_volume(unknown)
@@ -30,4 +53,8 @@ pub fn leave_out(take whole: Cell, names: [Text]) -> Setup fails Error {
 
   left_out = whole.volumes.map(volume => volume.name).filter(name => named.has(name))
   Setup { cell: Cell { ..whole, volumes: staying }, left_out }
+}
+
+spec fn has_volume(whole: Cell, name: Str) -> Bool {
+  any volume in whole.volumes { volume.name == name }
 }

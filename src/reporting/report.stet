@@ -10,21 +10,46 @@ pub fn render(margin: F64, verdicts: [Verdict], left_out: [Text] = []) -> Text {
   // each verdict has one line and then one for each contact.
   claim is_report_on(verdicts, left_out, result.parts('\n'))
 
-  // Whatever the names are, no other line can be taken for a step's.
+  // Whatever the names are, no other line can be taken for a step's, or for a volume's that's left
+  // out.
   claim result.parts('\n').count(line => line.starts_with("Step ")) == verdicts.size
+  claim result.parts('\n').count(line => line.starts_with("Left out ")) == left_out.size
 
   var body = List<Text>()
   for index, verdict in verdicts {
     invariant are_entries_for(verdicts[..index], body)
     invariant body.count(line => line.starts_with("Step ")) == index
-    invariant every line in body { not line.has('\n') }
+    invariant every line in body { not line.has('\n') and not line.starts_with("Left out ") }
 
     body += entry(verdict)
   }
 
+  top = top_lines(margin, left_out)
+  bottom: List<Text> = ["", summary_line(verdicts, left_out.size)]
+  prove bottom.count(line => line.starts_with("Step ")) == 0
+  prove bottom.count(line => line.starts_with("Left out ")) == 0
+  prove body.count(line => line.starts_with("Left out ")) == 0
+  lines = top + body + bottom
+  prove lines.count(line => line.starts_with("Step ")) == verdicts.size
+  prove lines.count(line => line.starts_with("Left out ")) == left_out.size
+  as_text(lines)
+}
+
+fn top_lines(margin: F64, left_out: [Text]) -> List<Text> {
+  claim is_top_for(left_out, result)
+  claim result.count(line => line.starts_with("Left out ")) == left_out.size
+  claim result.count(line => line.starts_with("Step ")) == 0
+  claim every line in result { not line.has('\n') }
+
   heading = "Tools must stay more than {margin} mm from every keep-out volume."
   notices = left_out.map(name => "Left out of this check: {printable(name)}")
-  as_text([heading] + notices + [""] + body + ["", summary_line(verdicts, left_out.size)])
+  prove every line in notices {
+    line.starts_with("Left out ") and not line.starts_with("Step ")
+  }
+
+  prove notices.count(line => line.starts_with("Left out ")) == left_out.size
+  prove notices.count(line => line.starts_with("Step ")) == 0
+  [heading] + notices + [""]
 }
 
 fn as_text(lines: [Text]) -> Text {
@@ -51,7 +76,7 @@ fn as_text(lines: [Text]) -> Text {
 fn entry(verdict: Verdict) -> List<Text> {
   claim is_entry_for(verdict, result)
   claim result.count(line => line.starts_with("Step ")) == 1
-  claim every line in result { not line.has('\n') }
+  claim every line in result { not line.has('\n') and not line.starts_with("Left out ") }
 
   [step_line(verdict)]
     + verdict.contacts.map(contact_line)
@@ -102,10 +127,7 @@ fn summary_line(verdicts: [Verdict], left_out_count: Size) -> Text {
 pub spec fn is_report_on(verdicts: [Verdict], left_out: [Text], lines: [[u8]]) -> Bool {
   lines.size >= 5 + left_out.size
     and lines[lines.size - 1] == ""
-    and (every index, name in left_out {
-      lines[1 + index] == "Left out of this check: " + printf.replace_control_chars(name).bytes
-    })
-    and lines[1 + left_out.size] == ""
+    and is_top_for(left_out, lines[..2 + left_out.size])
     and are_entries_for(verdicts, lines[2 + left_out.size..lines.size - 3])
     and lines[lines.size - 2].starts_with(
       if verdicts.all(verdict => verdict.is_approved()) {
@@ -114,6 +136,14 @@ pub spec fn is_report_on(verdicts: [Verdict], left_out: [Text], lines: [[u8]]) -
         "Runbook REJECTED: "
       }
     )
+}
+
+spec fn is_top_for(left_out: [Text], lines: [[u8]]) -> Bool {
+  lines.size == 2 + left_out.size
+    and lines[1 + left_out.size] == ""
+    and every index, name in left_out {
+      lines[1 + index] == "Left out of this check: " + printf.replace_control_chars(name).bytes
+    }
 }
 
 spec fn are_entries_for(verdicts: [Verdict], lines: [[u8]]) -> Bool {
