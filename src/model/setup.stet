@@ -23,7 +23,7 @@ pub fn leave_out(take whole: Cell, names: [Text]) -> Setup fails Error {
       and identical(result.cell.margin, (old whole).margin)
       and identical(result.cell.tools, (old whole).tools)
       and result.left_out
-        == (old whole).volumes.map(volume => volume.name).filter(name => names.has(name))
+        == (old whole).volumes.filter(volume => names.has(volume.name)).map(volume => volume.name)
   }
 
   // No volume goes unchecked without being listed, and none is listed but still checked.
@@ -40,19 +40,18 @@ pub fn leave_out(take whole: Cell, names: [Text]) -> Setup fails Error {
     == (names.all(name => has_volume(old whole, name))
       and (old whole).volumes.any(volume => not names.has(volume.name)))
 
-  known = Set.of(whole.volumes.map(volume => volume.name))
-  if names.first_where(name => not known.has(name)) is some(unknown) {
+  named = Set.of(names)
+  left_out = whole.volumes.filter(volume => named.has(volume.name)).map(volume => volume.name)
+  found = Set.of(left_out)
+  if names.first_where(name => not found.has(name)) is some(unknown) {
     fail Error.unknown_volume(unknown)
   }
 
-  named = Set.of(names)
-  staying = whole.volumes.filter(volume => not named.has(volume.name))
+  whole.volumes.retain(volume => not named.has(volume.name))
 
   // With nothing to keep out of, any runbook would be approved.
-  if staying.is_empty() { fail Error.no_volume_stays }
-
-  left_out = whole.volumes.map(volume => volume.name).filter(name => named.has(name))
-  Setup { cell: Cell { ..whole, volumes: staying }, left_out }
+  if whole.volumes.is_empty() { fail Error.no_volume_stays }
+  Setup { cell: whole, left_out }
 }
 
 spec fn has_volume(whole: Cell, name: Str) -> Bool {
