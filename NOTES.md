@@ -48,7 +48,8 @@
   step. Otherwise a runbook could end with a tool inside a volume, and be approved.
 - `-h` and `--help` print the usage, check nothing and exit with 0, even when files are named.
 - Whatever comes straight after `--without` is a volume's name, even `-north` or `--help`.
-  `--without=lamp` works too.
+  `--without=lamp` works too. A name with a NUL can't be given, and one with a private-use character
+  from U+10FE80 up may be refused as unknown, since those stand for bytes that aren't UTF-8.
 - A name that isn't one of the cell's volumes is refused with `the cell has no volume named 'lamb'`.
   A run that leaves out every volume is refused with
   `every volume is left out, but the cell must have at least one keep-out volume`.

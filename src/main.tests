@@ -492,7 +492,7 @@ test "volumes that are left out are listed in the cell's order, near a tool or n
   })
 }
 
-test "any name that a cell can have can be left out" with scenarios {
+test "a name is taken as it is, even if it looks like an option" with scenarios {
   name = each("-north", "--help", "--", "a,b", "a=b", " lamp ", "Lämpchen", "../x")
   with_files(example_runbook, example_cell.replace(`"lamp"`, "\"{name}\""), () => {
     expect run_command("--without '{name}' runbook cell").stdout.lines()[1..3]
