@@ -98,30 +98,62 @@ be left out.
 | `sphere` | `radius`, `at` |
 
 ## What's proved, and what's only tested
-The proofs follow a run from its two files and its options to its report and exit code, but take the geometry as
-given. They cover every run that finishes.
+**That an approved move is really clear is tested, not proved.** So is that a safe move is approved.
+The proofs show that no step, tool or volume is lost between the files and the report, but they take
+the geometry on trust. So below, "clear" means more than the margin away, as the program works it out.
 
-| Part | What's proved | Where the proof stops |
-|-|-|-|
-| The cell file | The cell has the file's margin, and each of its volumes, tools, parts and tips, with their own sizes and places. A cell with no volume is refused, and nothing else that decodes is. | It begins once the JSON is decoded. |
-| The runbook | Each line with any words before its comment becomes one step, in order, with the number, pose, tip and tool changes that it gives. No word is left over, and no two steps share a number. A tool whose tip is named is attached during that move, and the flange's computed position at its end is in range, to within 0.000001 mm. | It's about the runbooks that are accepted. It doesn't say that the flange's computed pose puts the tip where it's asked to be. |
-| Leaving out | Just the volumes that are named go, and they're listed in the cell's order. The other volumes, the margin and the tools stay as they were. It's refused just when a name isn't a volume's, or no volume would stay. The rows below are about the volumes that stay. | It begins once the command line is parsed. It doesn't say which name a refusal gives, or compare a run with one that leaves nothing out. |
-| Verdicts | Every step gets exactly one, in order and with its own number. It lists exactly the tools that an earlier step mounted and no step between removed, and names the tool whose tip guides it, if any. Its move is computed from the flange's pose at the step before, with its own tip on the line, or else the flange. The searches behind it always end. | It doesn't say how soon they end, or that the computed path really joins the two poses. |
-| Approvals | No stretch of an approved move is skipped. For every part of every attached tool and every volume, the whole move is covered by spans whose computed clearance is above the margin. So is the place where a tool is mounted. | It doesn't say that the computed path or clearance is the true one. |
-| Rejections | Only a tool that's attached, or that the step mounts, can reject it. There's a pose where its computed clearance is at most the margin plus 0.00002 mm, or from which even the shortest span can't be shown to be clear. Each pair of a tool and a volume that isn't clear is listed once, earliest first. | The same. |
-| A contact's figures | It begins at such a pose, and every part is clear before that, on each way around. Its clearance is the least that's found for any part that isn't clear, on each way around, and is the computed clearance at some pose of the move. | It doesn't say that the search finds a part's closest pose. |
-| The report | Each verdict has one line, in order, with its number, its outcome, its tools and any tool that guides it. Each of its contacts, on the move and at mounting, has a line below it. Each volume that's left out has a line under the heading, in order. No other line begins with "Step " or "Left out ", whatever the names are. The last line says "approved" just when every step is. | Control characters in a name are replaced. It doesn't cover the words and figures in a contact's line, the heading, or the last line's counts. |
-| The command | The files named on the command line are the ones checked, less the volumes that it leaves out, and their report is all that's printed on standard output. The exit code is 0 just when the report is written and every step is approved, and 1 just when it's written and one is rejected. A file that's refused gets no report, and neither does a cell with no keep-out volume, or a run that leaves them all out. | `--help` checks nothing, and exits with 0. |
+### Proved
+These hold for every run that finishes, once the command line and the cell's JSON have been parsed.
 
-**The geometry is only tested:** where the flange ends after a tip's move, the path, when a turn
-counts as a half turn, where the shapes are, that a span's computed clearance is never above the
-true one, and how close the figures are to the true ones. So it's the tests that show that an
-approved move is really clear, and that a safe move is approved. They use cases worked out by hand,
-volumes that are put in a tool's way, and random files against a plain model that shares no geometry
-with the program (src/plain_sweep.tests).
+**The files**
+- The cell has the margin and every volume, tool, part and tip that its file gives, with their own
+  sizes and places. A cell with no volume is refused.
+- In a runbook that's accepted, each line that isn't blank or a comment becomes one step, in order,
+  with the number, pose, tip and tool changes that it gives. No word is ignored, and no two steps
+  share a number.
+- A step can use a tool's tip only if that tool is attached during the move, and the flange's
+  position at the end, as the program works it out, is in range.
+- `--without` leaves out just the volumes that it names, and changes nothing else in the cell. It's
+  refused just when a name isn't a volume's, or no volume would stay. The rules below are about the
+  volumes that stay.
 
-**These are only tested too:** that well-formed files are accepted, that the other mistakes listed
-in NOTES.md and a missing field are refused, that a tip which no step names has no effect, that the
-volumes which stay have the same contacts as without `--without`, which mistake is reported first,
-the wording of the report and of errors, and that a run finishes in good time. The ranges of numbers
-are checked at run time, as the files are read.
+**The check**
+- Every step gets one verdict, in order and with its own number.
+- A tool is carried on every move after the step that attaches it, up to and including the move to
+  the step that detaches it, and on no other.
+- Each move is worked out from the pose of the step before, the step's own pose and any tip that it
+  names. That the flange or the tip then travels straight between the two is only tested.
+- A step is approved only if every part of every carried tool is clear of every volume, with no
+  stretch of the move skipped. A tool that the step attaches has to be clear where it's mounted.
+- Only a tool that's carried or being attached can reject a step. It has to come within 0.00002 mm
+  of the margin or closer, or reach a point past which the program can't show that it's clear.
+- A rejection lists each tool and volume that aren't clear of each other, once for each pair and
+  earliest first. The tool is clear of that volume up to where the contact is said to begin.
+- A contact's clearance is one that a part of the tool has somewhere on the move, and the least that
+  was found for the parts that aren't clear. That it's the smallest on the move is only tested.
+- The check always ends. How soon is only tested.
+
+**The report and the exit code**
+- The report is about the two files that were named, and it's all that a check prints on standard
+  output. If a file or a `--without` is refused, there's no report.
+- Each step has one line, in order, with its number, its verdict, its tools and any tool whose tip
+  guides it. Each of its contacts has a line below that. What a contact's line says is only tested.
+- Each volume that's left out has one line under the heading, in the cell's order.
+- No name can forge a line that begins with "Step " or "Left out ". Control characters in names are
+  replaced.
+- The last line says "Runbook approved" just when every step is approved. Its counts are only tested.
+- Apart from `-h` and `--help`, the exit code is 0 just when the report is written and every step is
+  approved. It's 1 just when the report is written and a step is rejected.
+
+### Only tested
+- **The geometry:** where the shapes are, where the flange ends after a tip's move, the path of a
+  move, that a half turn is checked both ways around, that a clearance is never overstated, and how
+  close the report's figures are to the true ones. The tests use cases worked out by hand, volumes
+  that are put in a tool's way, and random files against a plain model that shares no geometry with
+  the program (src/plain_sweep.tests).
+- **Reading the input:** parsing the command line and the JSON, that well-formed files are accepted,
+  that a missing field and the other mistakes in NOTES.md are refused, and which mistake is reported
+  first. The ranges of numbers are checked on every run, as the files are read.
+- **What has no effect:** a tip that no step names changes nothing, and `--without` doesn't change
+  the contacts of the volumes that stay.
+- **The wording** of errors and of the rest of the report, including the margin in its heading.
