@@ -47,3 +47,56 @@ These aren't bugs, but each could hurt a user. All were run with examples/cell.j
   heading, the counts and the exit code all agreed.
 - **Time:** a million steps took 4 s, 360,000 `by` steps 1.4 s, and 20,000 attached tools 0.1 s. No
   steady slide or twist, just inside or outside the margin, took over a second.
+
+## 2027-01-07, a second look, at b1007ef
+No new bug. The one above, at 179.99°, is still there. This review looked where the first didn't.
+
+### For the owner to decide
+These add to the four above, worst first. They aren't bugs, but each could hurt a user. All were run
+with examples/cell.json, changed only as they say.
+
+5. **A damaged runbook can lose steps and be approved.** This one is rejected at step 2:
+
+       1 at 600 0 1150 rpy 0 90 -60 attach probe # ready
+       2 at 600 0 1150 rpy 0 90 60 # swing
+       3 detach probe
+
+   Overwrite it with zero bytes from `ready` up to `swing`, as a crash or a bad copy might, and it
+   gets "2 of 2 steps approved" and exit code 0, since the zeros count as part of the comment. Marking
+   the runbook's end, as in 2, wouldn't catch this. The same zeros in place of line 2 are refused.
+   Should they be refused in a comment too?
+6. **A file in the wrong units is approved without a warning.** Steps 1 and 2 above are approved if
+   their angles are in radians (`rpy 0 1.571 -1.047`, then `rpy 0 1.571 1.047`). With the volumes and
+   the margin in meters, examples/inspection.runbook goes from 4 of 6 to 6 of 6, and only the
+   heading's "0.025 mm" shows it. Should the files have to name their units?
+7. **A runbook that never attaches a tool is approved, though nothing was checked.** Steps 1 and 2
+   above, without `attach probe`, get exit code 0. Each line says "carrying no tool", but the last
+   line doesn't. It would happen if the probe were still on from the job before. NOTES.md allows it.
+   Should the last line say so?
+8. **A tip can be sent into a volume and be approved, if the tool's parts stop short of it.** Move the
+   probe's tip from 600 to 700, as if it had been lengthened and its parts forgotten. Then
+   examples/probing.runbook's first step, followed by `20 tip probe at 1300 -700 850 rpy 0 180 0`,
+   puts the tip 50 mm inside the press, with exit code 0. NOTES.md says that a tip isn't checked,
+   which suits a camera's focus. Should the report mention a tip that ends inside a volume?
+9. **A half turn's rejection doesn't say that it's for the other way around.** With the probe level
+   at `600 0 1150`, yaw 90 to 269.995 gets "contact begins at 43.0% of the move" for the column, though
+   the shorter way points away from it throughout. That's the rule, but it can look like a false alarm.
+10. **Two tools can be attached in the same space.** With the camera's mount at `[0, 0, 100]`, around
+    the probe, attaching both is approved. So a forgotten `detach` isn't noticed. NOTES.md allows it.
+
+### What was tried
+- **The same move, written three ways:** forward, backward, and with the whole cell turned and
+  shifted by up to 900 m on each axis. In 1,519 random pairs of files, on a grid or a hair off it,
+  with 3.9 million contacts, the clearances agreed, and so did the starts of contact in the shifted
+  cell. So did the verdicts, leaving aside clearances that read as the margin in files off the grid.
+- **Rounding:** after 36,000 `by` steps, a tip at the margin was rejected, and one 0.001 mm outside it
+  was approved.
+- **A search for slow moves,** over 240,000 runs with shapes up to 3 m long. The slowest took 0.4 s.
+  By hand, a 3 m edge that rocks 0.01 mm from another took 2 s. The time grows with steps × parts ×
+  volumes: 500 × 20 × 100 took 0.4 s, and 2,000 × 50 × 1,000 took 33 s.
+- **Files and pipes:** links, a folder, standard input, a writer or a reader that stalls for 40 s, a
+  non-blocking pipe, a limit on the report's size, the report as a runbook or written over one, a
+  runbook replaced during 2,000 runs, and signals. Each gave a whole report or a clear failure.
+- **Text:** tools named `at`, `by`, `tip`, `rpy`, `attach` and `detach`, JSON names repeated through
+  escapes, tiny sizes, odd margins, names with direction marks or line separators, and near misses of
+  `--without` and `-h`. Each was read rightly or refused. The 22 given cases pass.
