@@ -77,6 +77,13 @@ fn run(options: Options) -> Bool {
   claim before review.check_runbook(checked_cell, _) { checked_cell.volumes.size >= 1 }
   claim io.printed() == "".bytes or review.check_runbook returned _
 
+  // Nor does one come from a runbook that has a zero byte, since that may have replaced a step.
+  claim before io.write_stdout(_) {
+    any io.read_text(path, _) returned source {
+      path == options.runbook.path() and not source.has(0)
+    }
+  }
+
   // It only gives up for a reason, and prints no report on input that it can't use.
   claim (fails :bad_input(_))
     == (io.read failed _

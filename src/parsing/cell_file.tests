@@ -173,3 +173,12 @@ test "a tool can't have two tips" {
   expect problem(sample, with_tip(`{"at": [0, 0, 1]}, "tip": {"at": [0, 0, 2]}`))
     == "tools.probe.tip: appears twice"
 }
+
+test "zeros over any stretch of a cell file are refused, even inside a name or after the end" {
+  for from in 0..=sample.size {
+    for length in [0, 1, 9, 40, sample.size] {
+      after = sample[min(from + length, sample.size)..]
+      expect parse(sample[..from] + "\u{0}".repeat(max(length, 1)) + after) fails _
+    }
+  }
+}

@@ -73,6 +73,9 @@ pub fn parse(source: Str, tools: [Tool]) -> List<Step> fails Error {
     every step in result { step.attaches.all_distinct(id => id) }
   }
 
+  // There's no zero byte anywhere, since a crash or a bad copy may have left it in a step's place.
+  claim if succeeds { not source.has(0) }
+
   // No step is guided by a tool that isn't there, or to a place beyond the sweep's precision.
   claim if succeeds { are_guides_usable(result) }
 

@@ -104,16 +104,48 @@ test "any well-formed runbook is accepted, and reads back" (written: List<Writte
   expect parse(source, tools) == expected
 }
 
+// Each line is well formed up to the damage, so that's always the first mistake.
+test "zeros over any stretch of a runbook are refused, on the line where they begin" (
+  endings: [Ending; 3],
+) {
+  [a, b, c] = endings
+  source = "{each("", "\u{feff}")}1 at 1 2 3 rpy 4 5 6 attach probe{a.text}"
+    + "2 tip probe by 0 0 1 # 90°\u{1b}{b.text}\u{c}3 detach probe{c.text}"
+  for from in 0..=source.size {
+    for length in [0, 1, 2, 9, 40, source.size] {
+      before = source.slice(0, from) else continue
+      after = source.slice(min(from + length, source.size), source.size) else continue
+      line_number = 1 + before.count("\n") + before.count("\r") - before.count("\r\n")
+      expect mistake_in(before + "\u{0}".repeat(max(length, 1)) + after)
+        == "line {line_number}: there is a zero byte, so the file may be damaged"
+    }
+  }
+}
+
+test "a zero byte comes before any other mistake on its line" {
+  line = each("x", "2", "1 detach probe", "2 attach drill", "2\u{b}3", "# \u{2028}", "2 at 0")
+  expect problem(each("\u{0}{line}", "{line} \u{0}", "{line} # \u{0}"))
+    == "line 2: there is a zero byte, so the file may be damaged"
+}
+
+test "a comment may hold any other control character that doesn't break its line" {
+  code = each(1..=0x9f)
+  if code is 0xa..=0xd | 0x85 { return }
+  expect problem("2 detach probe # a{Char(u8(code))}b") == "nothing"
+}
+
 test "a runbook needs steps, and a pose to start from" {
   expect parse(each("", "# nothing\n\n"), tools) fails :no_steps
   expect parse("\n1 attach probe", tools) fails :on_line(2, :no_first_pose)
 }
 
-// Returns what's wrong with a step that comes after the probe is mounted.
-fn problem(line: Str) -> Text {
-  _ = parse("1 at 0 0 0 rpy 0 0 0 attach probe\n{line}", tools) catch e { return e.message() }
+fn mistake_in(source: Str) -> Text {
+  _ = parse(source, tools) catch e { return e.message() }
   "nothing"
 }
+
+// Returns what's wrong with a step that comes after the probe is mounted.
+fn problem(line: Str) -> Text { mistake_in("1 at 0 0 0 rpy 0 0 0 attach probe\n{line}") }
 
 test "a line that isn't wholly understood is refused" {
   expect problem("at 0 0 0 rpy 0 0 0") == "line 2: expected a step number, but found 'at'"
