@@ -25,6 +25,7 @@
 10. A volume that `--without` leaves out is no keep-out volume for that run, and never rejects a
     step. Every other volume has exactly the contacts that it has without the option.
 11. A report names every volume that was left out, and no other.
+12. No report is ever printed for a runbook that has a zero byte.
 
 ## Other rules
 - In a step that names a tip, that tip travels in a straight line. In any other, the flange does,
@@ -61,6 +62,9 @@
 - A line ends with LF, CR LF or CR. A runbook is refused if a step or a comment has any other line
   break (a vertical tab, a form feed, U+0085, U+2028 or U+2029), since what follows may look like a
   step. A form feed may come before or after a step.
+- A zero byte in a runbook, even in a comment, is refused with
+  `line N: there is a zero byte, so the file may be damaged`. That comes after a mistake on an earlier
+  line, and before any other on its own. A file that isn't UTF-8 is refused for that instead.
 - A cell file is refused if it has an unknown or repeated name, a negative margin, a size that isn't
   above 0, a tool with no parts, or a tool's name with a space or a # in it.
 - A cell file is refused if it has no keep-out volume, whatever the runbook holds, with

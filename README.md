@@ -68,7 +68,8 @@ position. `rpy` is roll, pitch and yaw, about the fixed x, y and z axes in that 
 
 The arm moves, and then changes tools. In the first form, the pose is the flange's, which travels in
 a straight line while it turns at an even rate, the shorter way around. The arm starts at the first
-step's pose with no tools, and a later step without a pose stays where the flange is.
+step's pose with no tools, and a later step without a pose stays where the flange is. A runbook with
+a zero byte anywhere, even in a comment, is refused, since it may be damaged.
 
 With `tip TOOL`, it's that tool's tip that travels and turns like that, for this step alone, and the
 flange follows. `at` gives the tip's end pose in the cell. `by` places it from the tip as it stands
@@ -111,6 +112,7 @@ These hold for every run that finishes, once the command line and the cell's JSO
 - In a runbook that's accepted, each line that isn't blank or a comment becomes one step, in order,
   with the number, pose, tip and tool changes that it gives. No word is ignored, and no two steps
   share a number.
+- A runbook that has a zero byte anywhere gets no report.
 - A step can use a tool's tip only if that tool is attached during the move, and the flange's
   position at the end, as the program works it out, is in range.
 - `--without` leaves out just the volumes that it names, and changes nothing else in the cell. It's

@@ -31,6 +31,7 @@ pub type Problem =
   | flange_out_of_range
   | line_break_in_step
   | line_break_in_comment
+  | zero_byte
 
 pub fn Error.message(self) -> Text {
   match self {
@@ -59,6 +60,7 @@ fn Problem.message(self) -> Text {
     :flange_out_of_range => "the flange would end out of range"
     :line_break_in_step => "a step has an unusual line break, which could hide another step"
     :line_break_in_comment => "a comment has an unusual line break, which could hide a step"
+    :zero_byte => "there is a zero byte, so the file may be damaged"
   }
 }
 
@@ -88,12 +90,14 @@ pub fn parse(source: Str, tools: [Tool]) -> List<Step> fails Error {
     invariant identical(reader.tools, tools)
     invariant are_steps_of(written_steps(lines[..index]), tools, reader.steps)
     invariant reader.has_usable_guides()
+    invariant every done in lines[..index] { not done.has(0) }
 
     reader.add_line(line) catch problem { fail Error.on_line(index + 1, problem) }
     prove written_steps(lines[..index + 1]) == written_steps(lines[..index]) + written_steps([line])
   }
 
   prove identical(written_steps(lines[..lines.size]), written_steps(lines_of(source)))
+  proof lines_keep_zeros(source)
   if reader.steps.is_empty() { fail Error.no_steps }
   reader.steps
 }
@@ -128,7 +132,9 @@ fn Reader.add_line(edit self, line: Str) fails Problem {
   }
 
   claim if succeeds and (old self).has_usable_guides() { @has_usable_guides() }
+  claim if succeeds { not line.has(0) }
 
+  if line.has(0) { fail Problem.zero_byte }
   (content, comment) = line.cut('#')
   if comment is some(text) and has_line_break(text) { fail Problem.line_break_in_comment }
   if has_line_break(content.trim()) { fail Problem.line_break_in_step }
@@ -267,6 +273,28 @@ spec fn lines_of(source: [u8]) -> List<List<u8>> {
 
 spec fn unmarked(text: [u8]) -> [u8] {
   if text.starts_with("\u{feff}") { text[3..] } else { text }
+}
+
+// A zero byte can't be lost between the lines, or with the byte-order mark.
+proof fn lines_keep_zeros(source: [u8]) {
+  claim if source.has(0) {
+    any line in lines_of(source) { line.has(0) }
+  }
+
+  replace_keeps_zeros(unmarked(source), "\r\n")
+  replace_keeps_zeros(unmarked(source).replace("\r\n", "\n"), "\r")
+  line_list_keeps_zeros(unmarked(unmarked(source).replace("\r\n", "\n").replace("\r", "\n")))
+}
+
+proof fn replace_keeps_zeros(text: [u8], ending: [u8]) {
+  require not ending.has(0)
+  claim if text.has(0) { text.replace(ending, "\n").has(0) }
+}
+
+proof fn line_list_keeps_zeros(text: [u8]) {
+  claim if text.has(0) {
+    any line in text.line_list() { line.has(0) }
+  }
 }
 
 // The words of each line that has any before its comment.
