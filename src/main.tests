@@ -339,6 +339,54 @@ test "a half turn about a tip has to be clear both ways around" with scenarios {
   })
 }
 
+test "a turn of exactly 179.99 degrees has to be clear both ways around" with scenarios {
+  runbook = "1 at 600 0 1150 rpy 0 90 50 attach probe\n2 at 600 0 1150 rpy 0 90 229.99\n"
+  lines = [
+    "Step 1: approved, carrying no tool",
+    "Step 2: REJECTED, carrying probe",
+    "  probe and column: contact begins at 20.8% of the move, smallest clearance 0.00 mm",
+  ]
+
+  with_files(runbook, example_cell, () => {
+    expect run_command("runbook cell")
+      == reported(1, lines, "Runbook REJECTED: 1 of 2 steps approved.")
+  })
+}
+
+test "so does a turn of 180.01 degrees, but not one of 179.989" with scenarios {
+  runbook = """
+    1 at 600 0 1150 rpy 0 90 -58 attach probe
+    2 at 600 0 1150 rpy 0 90 122.01  # The shorter way is 179.99 back.
+    3 at 600 0 1150 rpy 0 90 301.999  # 179.989 on is no half turn.
+    """
+
+  lines = [
+    "Step 1: approved, carrying no tool",
+    "Step 2: REJECTED, carrying probe",
+    "  probe and column: contact begins at 25.3% of the move, smallest clearance 0.00 mm",
+    "Step 3: approved, carrying probe",
+  ]
+
+  with_files(runbook, example_cell, () => {
+    expect run_command("runbook cell")
+      == reported(1, lines, "Runbook REJECTED: 2 of 3 steps approved.")
+  })
+}
+
+test "a turn of exactly 179.99 degrees about a tip has to be clear both ways too" with scenarios {
+  runbook = "1 at 1500 -640 1150 rpy 0 90 97 attach probe\n2 tip probe by 0 0 0 rpy -179.99 0 0\n"
+  lines = [
+    "Step 1: approved, carrying no tool",
+    "Step 2: REJECTED, carrying probe; guided by the tip of probe",
+    "  probe and column: contact begins at 33.1% of the move, smallest clearance 0.00 mm",
+  ]
+
+  with_files(runbook, example_cell, () => {
+    expect run_command("runbook cell")
+      == reported(1, lines, "Runbook REJECTED: 1 of 2 steps approved.")
+  })
+}
+
 test "after a tip's move, tools are changed where the flange ends up" with scenarios {
   volumes = `{"clamp": {"shape": "sphere", "radius": 50, "at": [410, -200, -300]},`
     + `"pipe": {"shape": "sphere", "radius": 20, "at": [500, -365, 0]}}`
