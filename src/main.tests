@@ -739,6 +739,32 @@ test "the verdicts on random runbooks with tips match the plain model too" (seed
   }
 }
 
+// Turns at and around the limits of the half-turn rule, in ten-thousandths of a degree. `way` is 1
+// if the shorter way is the one that's written, and -1 if it's back.
+table Turn    | fine_angle: Int | way: Int | is_half_turn: Bool {
+  well_short  | 1_790_000       | 1        | false
+  just_short  | 1_799_899       | 1        | false
+  least_half  | 1_799_900       | 1        | true
+  nearly_half | 1_799_999       | 1        | true
+  half        | 1_800_000       | 1        | true
+  most_half   | 1_800_100       | -1       | true
+  just_past   | 1_800_101       | -1       | false
+  well_past   | 2_000_000       | -1       | false
+}
+
+test "from any pose, just a turn of 179.99 degrees or more has to be clear both ways" (seed: u32) {
+  var rng = random.new(seed)
+  for turn in Turn.all {
+    for side in [1, -1] {
+      sign = if rng.chance(0.5) { 1 } else { -1 }
+      (runbook, model) = plain_sweep.random_roll(edit rng, turn.fine_angle * sign, side * sign)
+      cell = cell_file.parse(model.json())
+      verdict = review.check_runbook(cell, runbook_file.parse(runbook, cell.tools))[2]
+      expect verdict.is_approved() == (side != turn.way and not turn.is_half_turn)
+    }
+  }
+}
+
 // Returns what `report` becomes if the volumes in `left_out` are gone. It works on the words alone.
 fn less_volumes(report: Str, left_out: [Text]) -> CommandResult {
   lines = report.lines()

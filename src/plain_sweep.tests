@@ -1,7 +1,7 @@
 // A slow, plain model of a cell and of a move, written from README.md. It has no quaternions, and
 // shares no geometry with the program. Its distances are exact, but one of the two solids has to be
 // a sphere.
-import math { pi, tau }
+import math { tau }
 import random { Rng }
 import vectors { vec3 }
 
@@ -86,7 +86,7 @@ pub fn Move.guided(from: Place, to: Place, guide: Place) -> Move {
 
   angle = sine.length().atan2(cosine)
   axis = (if sine.length() > 1e-7 { sine } else { unmoved }).normalize_or_zero()
-  is_half_turn = pi - angle <= F64(0.01).to_radians()
+  is_half_turn = angle.to_degrees() > (179.9899 + 179.99) / 2.0  // Between those, either will do.
   Move { from, to, guide, axis, angles: if is_half_turn { [angle, angle - tau] } else { [angle] } }
 }
 
@@ -190,4 +190,44 @@ pub fn random_cell(edit rng: Rng) -> Cell {
   }
 
   cell
+}
+
+// Angles in whole ten-thousandths of a degree add up exactly, and so are written just as meant.
+fn place_of(at: Vector, fine_rpy: Vector) -> Place { Place(at, fine_rpy / 10_000.0) }
+
+// Returns a runbook and a cell. The last step rolls the flange or a tip by `fine_angle`
+// ten-thousandths of a degree, from any pose, and so about any axis. The only volume is where the
+// probe would be after a roll of 90 degrees times `side`, which is 1 or -1.
+pub fn random_roll(edit rng: Rng, fine_angle: Int, side: Int) -> (Text, Cell) {
+  limit = if rng.chance(0.5) { 360 } else { 999_000 }
+  fine_rpy = match rng.below(3) {
+    0 => random_vector(edit rng, -4, 4) * 900_000.0
+    1 => random_vector(edit rng, -limit, limit) * 10_000.0
+    else => random_vector(edit rng, -limit * 10_000, limit * 10_000)
+  }
+
+  roll = vec3(F64(fine_angle), 0.0, 0.0)
+  start = place_of(random_vector(edit rng, -900, 900), fine_rpy)
+  end = place_of(start.at, fine_rpy + roll)
+  (mount, tip) = (random_place(edit rng, 150), random_place(edit rng, 200))
+  (words, turn, guide) = match rng.below(3) {
+    0 => ("", end.in_runbook(), mount.reversed())
+    1 => ("tip probe", end.in_runbook(), tip)
+    else => ("tip probe", place_of(Vector.zero(), roll).in_runbook("by"), tip)
+  }
+
+  runbook = """
+    1 at 0 0 0 rpy 0 0 0 attach probe
+    2 {words} {start.in_runbook()}
+    3 {words} {turn}
+    """
+
+  probe = Tool { mount, tip, parts: [ball(guide.outward(axes[1] * 500.0))] }
+  post = ball(start.outward(axes[2] * F64(500 * side)))
+  volumes = Map<Text, Body>.of_pairs([("post", post)])
+  (runbook, Cell { margin: 25.0, volumes, tools: Map.of_pairs([("probe", probe)]) })
+}
+
+fn ball(at: Vector) -> Body {
+  Body { form: :sphere, half: vec3(10.0, 10.0, 10.0), place: Place(at, Vector.zero()) }
 }

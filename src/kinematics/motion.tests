@@ -33,6 +33,16 @@ test "a half turn may go either way" {
   expect between(yawed(0.0), yawed(each(179.9899, 180.0101))).size == 1
 }
 
+test "179.99 degrees is a half turn about any axis, and 179.9899 isn't" (seed: u32) {
+  var rng = random.new(seed)
+  start = plain.random_pose(edit rng, 900.0)
+  axis = plain.random_pose(edit rng, 0.0).turn.rotate(vec3(0.0, 0.0, 1.0))
+  for (degrees, ways) in [(179.9899, 1), (179.99, 2), (180.0, 2), (180.01, 2), (180.0101, 1)] {
+    turn = space.Quat.from_rotation_vector(axis * degrees.to_radians()).times(start.turn)
+    expect between(start, Pose { ..start, turn }).size == ways
+  }
+}
+
 test "a motion joins its two poses, as spherical interpolation does" (seed: u32) {
   var rng = random.new(seed)
   (start, end) = (plain.random_pose(edit rng, 900.0), plain.random_pose(edit rng, 900.0))
