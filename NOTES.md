@@ -26,12 +26,14 @@
     step. Every other volume has exactly the contacts that it has without the option.
 11. A report names every volume that was left out, and no other.
 12. No report is ever printed for a runbook that has a zero byte.
+13. A turn of 179.99° or more is approved only if both ways around are clear, whatever pose it
+    starts from.
 
 ## Other rules
 - In a step that names a tip, that tip travels in a straight line. In any other, the flange does,
   which is where tools are mounted. A controller that blends joint angles takes another path.
-- Within 0.01° of a half turn the controller could go either way, so both ways around have to be
-  clear, each with the tip or the flange on its line.
+- A move whose shorter way is 179.99° or more is a half turn, and one of 179.9899° or less isn't. In
+  between, it may be either. Each way around is checked with the tip or the flange on its line.
 - A tip has no size, needn't lie on a part, and isn't itself checked. Mistakes in it are refused like
   those in a mount, and so is `"tip": null`.
 - A step that names a tip is refused for the first of these: the tool is unknown, it isn't attached

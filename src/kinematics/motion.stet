@@ -1,7 +1,7 @@
 // How the flange gets from one pose to the next.
 pub module
 
-import math { pi, tau }
+import math { tau }
 import extra/space
 import model/solids { Pose, Solid, Vector }
 
@@ -15,8 +15,10 @@ pub type Motion {
   turn: Vector,
 }
 
-// This close to a half turn, the controller's rounding decides which way around it goes.
-const half_turn_doubt = F64(0.01).to_radians()
+// From 179.99 degrees on, the controller's rounding decides which way around it goes, and up to
+// 179.9899 it goes the shorter way. This is midway, so that our own rounding can't move a turn from
+// either range to the other.
+const least_half_turn = F64(179.98995).to_radians()
 
 // Returns each motion that the controller might make between two poses of the flange. That's the
 // shorter way around, or both ways for a half turn.
@@ -28,7 +30,7 @@ pub fn between(start: Pose, end: Pose, pivot: Vector = Vector.zero()) -> List<Mo
   travel = end.transform_point(pivot) - line_start
   shorter = Motion { pivot, line_start, travel, start_turn: start.turn, turn }
   angle = turn.length()
-  if angle < pi - half_turn_doubt { return [shorter] }
+  if angle < least_half_turn { return [shorter] }
   [shorter, Motion { ..shorter, turn: turn * ((angle - tau) / angle) }]
 }
 
