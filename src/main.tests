@@ -120,7 +120,7 @@ test "a half turn is rejected if only the other way around is blocked" with scen
     .replace(`"mount": {"at": [0, 0, 0]}`, `"mount": {"at": [500, 0, 0]}`)
   lines = [
     "Step 10: approved, carrying no tool",
-    "Step 20: REJECTED, carrying tip",
+    "Step 20: REJECTED, carrying tip; a half turn, checked both ways around",
     "  tip and lamp: contact begins at 45.2% of the move, smallest clearance 0.00 mm",
   ]
 
@@ -326,9 +326,9 @@ test "a half turn about a tip has to be clear both ways around" with scenarios {
 
   lines = [
     "Step 10: approved, carrying no tool",
-    "Step 20: REJECTED, carrying probe; guided by the tip of probe",
+    "Step 20: REJECTED, carrying probe; guided by the tip of probe; a half turn, checked both ways around",
     "  probe and post: contact begins at 47.0% of the move, smallest clearance 19.25 mm",
-    "Step 30: REJECTED, carrying probe; guided by the tip of probe",
+    "Step 30: REJECTED, carrying probe; guided by the tip of probe; a half turn, checked both ways around",
     "  probe and post: contact begins at 47.0% of the move, smallest clearance 19.25 mm",
     "Step 40: approved, carrying probe; guided by the tip of probe",
   ]
@@ -343,7 +343,7 @@ test "a turn of exactly 179.99 degrees has to be clear both ways around" with sc
   runbook = "1 at 600 0 1150 rpy 0 90 50 attach probe\n2 at 600 0 1150 rpy 0 90 229.99\n"
   lines = [
     "Step 1: approved, carrying no tool",
-    "Step 2: REJECTED, carrying probe",
+    "Step 2: REJECTED, carrying probe; a half turn, checked both ways around",
     "  probe and column: contact begins at 20.8% of the move, smallest clearance 0.00 mm",
   ]
 
@@ -362,7 +362,7 @@ test "so does a turn of 180.01 degrees, but not one of 179.989" with scenarios {
 
   lines = [
     "Step 1: approved, carrying no tool",
-    "Step 2: REJECTED, carrying probe",
+    "Step 2: REJECTED, carrying probe; a half turn, checked both ways around",
     "  probe and column: contact begins at 25.3% of the move, smallest clearance 0.00 mm",
     "Step 3: approved, carrying probe",
   ]
@@ -377,13 +377,60 @@ test "a turn of exactly 179.99 degrees about a tip has to be clear both ways too
   runbook = "1 at 1500 -640 1150 rpy 0 90 97 attach probe\n2 tip probe by 0 0 0 rpy -179.99 0 0\n"
   lines = [
     "Step 1: approved, carrying no tool",
-    "Step 2: REJECTED, carrying probe; guided by the tip of probe",
+    "Step 2: REJECTED, carrying probe; guided by the tip of probe; a half turn, checked both ways around",
     "  probe and column: contact begins at 33.1% of the move, smallest clearance 0.00 mm",
   ]
 
   with_files(runbook, example_cell, () => {
     expect run_command("runbook cell")
       == reported(1, lines, "Runbook REJECTED: 1 of 2 steps approved.")
+  })
+}
+
+test "a half turn's line says so, and a pose on the way picks the direction" with scenarios {
+  runbook = """
+    1 at 600 0 1150 rpy 0 90 90 attach probe
+    2 at 600 0 1150 rpy 0 90 269.995
+    3 at 600 0 1150 rpy 0 90 180  # A pose on the way picks the direction.
+    4 at 600 0 1150 rpy 0 90 90
+    """
+
+  lines = [
+    "Step 1: approved, carrying no tool",
+    "Step 2: REJECTED, carrying probe; a half turn, checked both ways around",
+    "  probe and column: contact begins at 43.0% of the move, smallest clearance 0.00 mm",
+    "Step 3: approved, carrying probe",
+    "Step 4: approved, carrying probe",
+  ]
+
+  with_files(runbook, example_cell, () => {
+    expect run_command("runbook cell")
+      == reported(1, lines, "Runbook REJECTED: 3 of 4 steps approved.")
+  })
+}
+
+test "an approved half turn says so too, but only if it carries a tool" with scenarios {
+  runbook = """
+    1 at -600 -600 1500 rpy 0 180 0
+    2 at -600 -600 1500 rpy 0 180 180 attach probe  # A half turn, but nothing is carried yet.
+    3 tip probe by 0 0 0 rpy 0 0 180 attach camera
+    4 tip probe by 0 0 0 rpy 0 0 270  # Back by 90°.
+    5 at -600 -600 1500 rpy 0 180 270 detach probe detach camera
+    6 at -600 -600 1500 rpy 0 180 90
+    """
+
+  lines = [
+    "Step 1: approved, carrying no tool",
+    "Step 2: approved, carrying no tool",
+    "Step 3: approved, carrying probe; guided by the tip of probe; a half turn, checked both ways around",
+    "Step 4: approved, carrying probe, camera; guided by the tip of probe",
+    "Step 5: approved, carrying probe, camera; a half turn, checked both ways around",
+    "Step 6: approved, carrying no tool",
+  ]
+
+  with_files(runbook, example_cell, () => {
+    expect run_command("runbook cell")
+      == reported(0, lines, "Runbook approved: 6 of 6 steps approved.")
   })
 }
 
