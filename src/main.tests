@@ -713,6 +713,10 @@ fn expect_contacts(
   }
 }
 
+fn says_half_turn(verdict: review.Verdict) -> Bool {
+  report.render(0.0, [verdict]).lines()[2].ends_with("; a half turn, checked both ways around")
+}
+
 test "the verdicts on random files match a plain model of the sweep" (seed: u32) {
   var rng = random.new(seed)
   model = plain_sweep.random_cell(edit rng)
@@ -730,7 +734,9 @@ test "the verdicts on random files match a plain model of the sweep" (seed: u32)
   expect verdicts.map(verdict => verdict.tools) == carried
   for index, verdict in verdicts {
     (from, to) = (places[max(index - 1, 0)], places[index])
-    expect_contacts(model, carried[index], plain_sweep.Move(from, to), verdict.contacts)
+    move = plain_sweep.Move(from, to)
+    expect says_half_turn(verdict) == (move.is_half_turn() and not carried[index].is_empty())
+    expect_contacts(model, carried[index], move, verdict.contacts)
     expect_contacts(model, mounted[index], plain_sweep.Move(to, to), verdict.mounting_contacts)
   }
 }
@@ -781,6 +787,7 @@ test "the verdicts on random runbooks with tips match the plain model too" (seed
   for index, (guide, move, standing) in expected {
     verdict = verdicts[index + 1]
     expect verdict.guide == guide
+    expect says_half_turn(verdict) == move.is_half_turn()
     expect_contacts(model, carried[index], move, verdict.contacts)
     expect_contacts(model, mounted[index], standing, verdict.mounting_contacts)
   }
@@ -808,6 +815,7 @@ test "from any pose, just a turn of 179.99 degrees or more has to be clear both 
       cell = cell_file.parse(model.json())
       verdict = review.check_runbook(cell, runbook_file.parse(runbook, cell.tools))[2]
       expect verdict.is_approved() == (side != turn.way and not turn.is_half_turn)
+      expect says_half_turn(verdict) == turn.is_half_turn
     }
   }
 }

@@ -90,6 +90,8 @@ pub fn Move.guided(from: Place, to: Place, guide: Place) -> Move {
   Move { from, to, guide, axis, angles: if is_half_turn { [angle, angle - tau] } else { [angle] } }
 }
 
+pub fn Move.is_half_turn(self) -> Bool { @angles.size == 2 }
+
 pub fn Move.clearance_at(self, fraction: F64, tool: Tool, volume: Body) -> F64 {
   on_line = @from.at.mix(@to.at, fraction)
   mount = @guide.reversed().placing(tool.mount)
