@@ -28,6 +28,8 @@
 12. No report is ever printed for a runbook that has a zero byte.
 13. A turn of 179.99° or more is approved only if both ways around are clear, whatever pose it
     starts from.
+14. A step's line says "a half turn" just when its move carried a tool and was checked both ways
+    around.
 
 ## Other rules
 - In a step that names a tip, that tip travels in a straight line. In any other, the flange does,

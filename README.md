@@ -31,6 +31,19 @@ Checking a move usually takes milliseconds. It's slowest where two long shapes t
 at a nearly steady distance inside the margin: about a second for rods a meter long, and 20 seconds
 or more at a kilometer.
 
+## Half turns
+A move whose shorter way around is 179.99° or more is a half turn. The controller could go either
+way, so both have to be clear. If the move carries a tool, its line ends by saying so, whether it's
+approved or rejected:
+
+```text
+Step 2: REJECTED, carrying probe; a half turn, checked both ways around
+  probe and column: contact begins at 43.0% of the move, smallest clearance 0.00 mm
+```
+
+The contact may be on either way around, even the one that you didn't mean. A pose on the way picks
+the direction: in place of yaw 90 to 270, write a step at yaw 180 between the two.
+
 ## Leaving a volume out
 If the crew takes something out of the cell for a job, name it with `--without VOLUME`. It's then no
 keep-out volume for that run, so it has no contacts and rejects no step.
@@ -140,6 +153,9 @@ These hold for every run that finishes, once the command line and the cell's JSO
   output. If a file or a `--without` is refused, there's no report.
 - Each step has one line, in order, with its number, its verdict, its tools and any tool whose tip
   guides it. Each of its contacts has a line below that. What a contact's line says is only tested.
+- A step's line gets the words "a half turn, checked both ways around" just when its move carried a
+  tool and was checked along two paths. Which moves those are, and that the paths are the two ways
+  around, is only tested.
 - Each volume that's left out has one line under the heading, in the cell's order.
 - No name can forge a line that begins with "Step " or "Left out ". Control characters in names are
   replaced.
@@ -149,10 +165,10 @@ These hold for every run that finishes, once the command line and the cell's JSO
 
 ### Only tested
 - **The geometry:** where the shapes are, where the flange ends after a tip's move, the path of a
-  move, that a half turn is checked both ways around, that a clearance is never overstated, and how
-  close the report's figures are to the true ones. The tests use cases worked out by hand, volumes
-  that are put in a tool's way, and random files against a plain model that shares no geometry with
-  the program (src/plain_sweep.tests).
+  move, that a turn of 179.99° or more is checked both ways around and one of 179.9899° or less
+  isn't, that a clearance is never overstated, and how close the report's figures are to the true
+  ones. The tests use cases worked out by hand, volumes that are put in a tool's way, and random
+  files against a plain model that shares no geometry with the program (src/plain_sweep.tests).
 - **Reading the input:** parsing the command line and the JSON, that well-formed files are accepted,
   that a missing field and the other mistakes in NOTES.md are refused, and which mistake is reported
   first. The ranges of numbers are checked on every run, as the files are read.

@@ -23,7 +23,7 @@ const least_half_turn = F64(179.98995).to_radians()
 // Returns each motion that the controller might make between two poses of the flange. That's the
 // shorter way around, or both ways for a half turn.
 pub fn between(start: Pose, end: Pose, pivot: Vector = Vector.zero()) -> List<Motion> {
-  claim not result.is_empty()
+  claim 1 <= result.size <= 2
 
   turn = end.turn.times(start.turn.inverse()).to_rotation_vector()
   line_start = start.transform_point(pivot)

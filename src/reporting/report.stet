@@ -90,7 +90,8 @@ fn step_line(verdict: Verdict) -> Text {
   outcome = if verdict.is_approved() { "approved" } else { "REJECTED" }
   tools = printable(tool_list(verdict.tools))
   guide = if verdict.guide is some(name) { "; guided by the tip of {printable(name)}" } else { "" }
-  "Step {printable(verdict.number)}: {outcome}, carrying {tools}{guide}"
+  turn = if verdict.is_checked_both_ways { "; a half turn, checked both ways around" } else { "" }
+  "Step {printable(verdict.number)}: {outcome}, carrying {tools}{guide}{turn}"
 }
 
 fn tool_list(names: [Text]) -> Text {
@@ -164,14 +165,19 @@ spec fn is_entry_for(verdict: Verdict, lines: [[u8]]) -> Bool {
         + outcome
         + ", carrying "
         + printf.replace_control_chars(tool_list(verdict.tools)).bytes
-        + ending_for(verdict)
+        + guide_words(verdict)
+        + (if verdict.is_checked_both_ways {
+          "; a half turn, checked both ways around"
+        } else {
+          ""
+        })
     and (every index, contact in verdict.contacts { lines[1 + index] == contact_line(contact) })
     and every index, contact in verdict.mounting_contacts {
       lines[1 + verdict.contacts.size + index] == mounting_line(contact)
     }
 }
 
-spec fn ending_for(verdict: Verdict) -> List<u8> {
+spec fn guide_words(verdict: Verdict) -> List<u8> {
   name = verdict.guide else return []
   "; guided by the tip of " + printf.replace_control_chars(name).bytes
 }

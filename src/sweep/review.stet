@@ -18,6 +18,7 @@ pub data Verdict {
   number: Text,
   tools: List<Text>,                      // those that are attached on the move
   guide: Text? = none,                    // the tool whose tip travels straight
+  is_checked_both_ways: Bool = false,     // the move is a half turn, and carries a tool
   contacts: List<Contact>,                // in the order that they begin
   mounting_contacts: List<Contact> = [],  // of the tools that the step mounts, where it mounts them
 }
@@ -33,7 +34,7 @@ pub fn check_runbook(cell: Cell, steps: [Step]) -> List<Verdict> {
   }
 
   // A verdict lists exactly the attached tools, the one that guides, and the contacts that they
-  // have.
+  // have, and says whether they were checked both ways around.
   claim every index, verdict in result { is_verdict_on(cell, steps, index, verdict) }
 
   // No step is rejected because of a tool that isn't there.
@@ -62,6 +63,7 @@ pub fn check_runbook(cell: Cell, steps: [Step]) -> List<Verdict> {
       number: steps[index].number,
       tools: move.tools.map(id => cell.tools[id].name),
       guide: steps[index].guide.map(guide => cell.tools[guide.tool].name),
+      is_checked_both_ways: moving.size > 1 and not move.tools.is_empty(),
       contacts: find_contacts(cell, move.tools, moving),
       mounting_contacts: find_contacts(cell, steps[index].attaches, mounting),
     }

@@ -37,8 +37,8 @@ spec fn is_clear_of(tool: Tool, volume: Volume, motions: [Motion], margin: F64) 
   }
 }
 
-// Whether `verdict` names the attached tools and the one that guides, and has their contacts and
-// those of the mounted ones.
+// Whether `verdict` names the attached tools and the one that guides, has their contacts and those
+// of the mounted ones, and says whether any was checked on two motions.
 spec fn is_verdict_on(cell: Cell, steps: [Step], index: Int, verdict: Verdict) -> Bool {
   opaque
 
@@ -48,6 +48,7 @@ spec fn is_verdict_on(cell: Cell, steps: [Step], index: Int, verdict: Verdict) -
     and any tools: List<ToolId> {
       are_attached_tools(steps, index, tools)
         and are_names_of(cell, tools, verdict.tools)
+        and verdict.is_checked_both_ways == (tools.size > 0 and motions_to(steps, index).size == 2)
         and are_contacts_of(cell, tools, motions_to(steps, index), verdict.contacts)
     }
 }
