@@ -1,10 +1,5 @@
 # Notes
 
-## Open questions about the spec
-- Should a run be allowed to leave out every volume? A volume that's left out is no keep-out volume,
-  so such a run would approve any runbook, against rule 6. It's refused, even if the cell has just
-  one volume.
-
 ## Rules that must always hold
 1. A move is approved only if every attached tool stays clear of every keep-out volume by the
    margin, along the whole sweep and not just at its ends.
@@ -56,7 +51,7 @@
   `--without=lamp` works too. A name with a NUL can't be given, and one with a private-use character
   from U+10FE80 up may be refused as unknown, since those stand for bytes that aren't UTF-8.
 - A name that isn't one of the cell's volumes is refused with `the cell has no volume named 'lamb'`.
-  A run that leaves out every volume is refused with
+- A run that leaves out every volume is refused, even if the cell has just one, with
   `every volume is left out, but the cell must have at least one keep-out volume`.
 - A step number begins with a digit, and may have letters and dots, as in 010, 4.2 or 12a. Numbers
   needn't rise, but no two may be written the same.

@@ -2,7 +2,7 @@
 
 Checks a maintenance runbook for a robot arm. It follows each move from one pose to the next, and
 approves a step only if every attached tool stays clear of every keep-out volume by the margin, all
-along the way. Only tools are checked, and not the arm's own links.
+along the way. See [Limits](#limits) for what it doesn't check.
 
     stet build -o tmp/armcheck
     tmp/armcheck examples/inspection.runbook examples/cell.json
@@ -110,6 +110,12 @@ be left out.
 | `box` | `size` as `[x, y, z]`, `at`, `rpy` |
 | `cylinder` | `radius`, `length` along its own z axis, `at`, `rpy` |
 | `sphere` | `radius`, `at` |
+
+## Limits
+- A runbook that's cut short, or a file in the wrong units, isn't noticed.
+- A turn after `by` goes the shorter way too, so 270° is checked as 90° back, and 360° as no turn.
+- Only the parts of tools that the runbook attaches are checked, and only against volumes: not the
+  arm, a tip, or one tool against another.
 
 ## What's proved, and what's only tested
 **That an approved move is really clear is tested, not proved.** So is that a safe move is approved.

@@ -100,3 +100,7 @@ with examples/cell.json, changed only as they say.
 - **Text:** tools named `at`, `by`, `tip`, `rpy`, `attach` and `detach`, JSON names repeated through
   escapes, tiny sizes, odd margins, names with direction marks or line separators, and near misses of
   `--without` and `-h`. Each was read rightly or refused. The 22 given cases pass.
+
+## What became of both reviews
+The bug at 179.99° and items 5 and 9 are fixed. The owner settled that the other items keep their
+answers: 4 is a rule in NOTES.md, and the rest are under "Limits" in README.md.
