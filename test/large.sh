@@ -1,5 +1,5 @@
 #!/bin/sh
-# Runs two long runbooks in a crowded cell through the built program, $PROGRAM, and then leaves
+# Runs long runbooks in a crowded cell through the built program, $PROGRAM, and then leaves
 # thousands of volumes out of a huge one.
 set -eu
 
@@ -53,6 +53,32 @@ sed -n 's/^Step \([0-9]*\):.*/\1/p' out | diff expected -
 test "$(grep -c '; guided by the tip of probe$' out)" = 9999
 test "$(grep -c '^  probe and post .* smallest clearance 10.00 mm$' out)" = 600
 test "$(tail -n 1 out)" = 'Runbook REJECTED: 9,400 of 10,000 steps approved.'
+
+# The probe turns by 179.99 degrees in front of each post, 10 mm short of it on the longer way
+# around, and then 48 times farther back. Every move is a half turn.
+awk 'BEGIN {
+  for (i = 0; i < 10000; i++) {
+    printf "%d at %d %d 0 rpy 0 0 %s%s\n", i + 1, int(i / 50) * 5000, (i % 50 < 2 ? 940 : -500),
+      (i % 2 ? "180.01" : "0"), (i ? "" : " attach probe")
+  }
+}' > runbook
+
+code=0
+"$PROGRAM" runbook cell.json > out || code=$?
+test "$code" = 1
+
+test "$(grep -c '; a half turn, checked both ways around$' out)" = 9999
+test "$(grep -c '^  probe and post .* smallest clearance 10.00 mm$' out)" = 200
+test "$(tail -n 1 out)" = 'Runbook REJECTED: 9,800 of 10,000 steps approved.'
+
+# The same runbook gets no report once it ends in a megabyte of zeros.
+{ printf '# '; head -c 1000000 /dev/zero; } >> runbook
+
+code=0
+"$PROGRAM" runbook cell.json > out 2> err || code=$?
+test "$code" = 2
+test ! -s out
+test "$(cat err)" = 'armcheck: runbook: line 10001: there is a zero byte, so the file may be damaged'
 
 # 20,000 pins stand along the x axis, and the ball runs through them all. Only pin 0 stays.
 awk 'BEGIN {
