@@ -32,6 +32,9 @@ pub fn render(margin: F64, verdicts: [Verdict], left_out: [Text] = []) -> Text {
   lines = top + body + bottom
   prove lines.count(line => line.starts_with("Step ")) == verdicts.size
   prove lines.count(line => line.starts_with("Left out ")) == left_out.size
+  prove is_top_for(left_out, (lines + [""])[..2 + left_out.size])
+  prove are_entries_for(verdicts, (lines + [""])[2 + left_out.size..lines.size - 2])
+  prove is_report_on(verdicts, left_out, lines + [""])
   as_text(lines)
 }
 
