@@ -113,6 +113,7 @@ be left out.
 
 ## Limits
 - A runbook that's cut short, or a file in the wrong units, isn't noticed.
+- A controller that blends joint angles takes another path than the one that's checked.
 - A turn after `by` goes the shorter way too, so 270° is checked as 90° back, and 360° as no turn.
 - Only the parts of tools that the runbook attaches are checked, and only against volumes: not the
   arm, a tip, or one tool against another.
