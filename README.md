@@ -175,7 +175,7 @@ These hold for every run that finishes, once the command line and the cell's JSO
   move, that a turn of 179.99° or more is checked both ways around and one of 179.9899° or less
   isn't, that a clearance is never overstated, and how close the report's figures are to the true
   ones. The tests use cases worked out by hand, volumes that are put in a tool's way, and random
-  files against a plain model that shares no geometry with the program (src/plain_sweep.tests).
+  files against a plain model that shares no geometry with the program (src/end_to_end/plain_sweep.tests).
 - **Reading the input:** parsing the command line and the JSON, that well-formed files are accepted,
   that a missing field and the other mistakes in NOTES.md are refused, and which mistake is reported
   first. The ranges of numbers are checked on every run, as the files are read.
