@@ -1,4 +1,6 @@
 // The files that several subjects' tests share, and the results that they expect.
+import parsing/cell_file
+import parsing/runbook_file
 import reporting/report
 import server/scenarios { CommandResult }
 import sweep/review
@@ -39,21 +41,21 @@ pub fn refusal(message: Str) -> CommandResult {
 }
 
 // The result of a run that reports these lines, with a margin of 25.
-pub fn reported(exit_code: u8, step_lines: [Str], summary: Str) -> CommandResult {
-  heading = "Tools must stay more than 25 mm from every keep-out volume."
-  CommandResult { exit_code, stdout: "{heading}\n\n{step_lines.join("\n")}\n\n{summary}\n" }
-}
-
-// The result of a run that leaves out these volumes and reports these lines, with a margin of 25.
-pub fn reported_without(
-  left_out: [Str],
+pub fn reported(
   exit_code: u8,
   step_lines: [Str],
   summary: Str,
+  left_out: [Str] = [],
 ) -> CommandResult {
   var heading = "Tools must stay more than 25 mm from every keep-out volume.\n"
   for name in left_out { heading.add("Left out of this check: {name}\n") }
   CommandResult { exit_code, stdout: "{heading}\n{step_lines.join("\n")}\n\n{summary}\n" }
+}
+
+// Checks two files without running main, for tests that need exact figures or very many runs.
+pub fn verdicts_on(runbook: Str, cell_json: Str) -> List<review.Verdict> {
+  cell = cell_file.parse(cell_json)
+  review.check_runbook(cell, runbook_file.parse(runbook, cell.tools))
 }
 
 pub fn says_half_turn(verdict: review.Verdict) -> Bool {

@@ -1,12 +1,11 @@
 // Turns of 179.99 degrees or more, which have to be clear both ways around.
 import random
-import parsing/cell_file
-import parsing/runbook_file
 import server/scenarios { run_command }
-import sweep/review
 import ../main { with_files }
 import ./plain_sweep
-import ./fixtures { example_cell, cell_with_tip, cell_with_guides, reported, says_half_turn }
+import ./fixtures {
+  example_cell, cell_with_tip, cell_with_guides, reported, says_half_turn, verdicts_on,
+}
 
 test "a half turn is rejected if only the other way around is blocked" with scenarios {
   cell = cell_with_tip(`{"lamp": {"shape": "sphere", "radius": 30, "at": [0, -500, 0]}}`)
@@ -161,8 +160,7 @@ test "from any pose, just a turn of 179.99 degrees or more has to be clear both 
     for side in [1, -1] {
       sign = if rng.chance(0.5) { 1 } else { -1 }
       (runbook, model) = plain_sweep.random_roll(edit rng, turn.fine_angle * sign, side * sign)
-      cell = cell_file.parse(model.json())
-      verdict = review.check_runbook(cell, runbook_file.parse(runbook, cell.tools))[2]
+      verdict = verdicts_on(runbook, model.json())[2]
       expect verdict.is_approved() == (side != turn.way and not turn.is_half_turn)
       expect says_half_turn(verdict) == turn.is_half_turn
     }

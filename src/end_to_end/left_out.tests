@@ -5,7 +5,7 @@ import ../main { with_files }
 import ./plain_sweep
 import ./fixtures {
   example_cell, example_runbook, cell_with_tip, move_with_tip, move_without_tools, one_wall,
-  refusal, reported_without,
+  refusal, reported,
 }
 
 test "a volume that's left out rejects no step, and the others still do" with scenarios {
@@ -26,7 +26,7 @@ test "a volume that's left out rejects no step, and the others still do" with sc
       "runbook --without lamp cell",
       "--without=lamp runbook cell",
     )
-    expect run_command(command) == reported_without(["lamp"], 1, lines, summary)
+    expect run_command(command) == reported(1, lines, summary, left_out: ["lamp"])
   })
 }
 
@@ -43,7 +43,7 @@ test "a runbook is approved once all that's in its way is left out" with scenari
   summary = "Runbook approved: 6 of 6 steps approved, with 2 volumes left out."
   with_files(example_runbook, example_cell, () => {
     expect run_command("--without lamp --without column runbook cell")
-      == reported_without(["column", "lamp"], 0, lines, summary)
+      == reported(0, lines, summary, left_out: ["column", "lamp"])
   })
 }
 
@@ -67,7 +67,7 @@ test "a name with a space is one name, and naming it twice is as naming it once"
   summary = "Runbook REJECTED: 0 of 2 steps approved, with 1 volume left out."
   with_files("1 at 0 0 0 rpy 0 0 0 attach probe\n2 at 1000 0 0 rpy 0 0 0\n", guarded_cell, () => {
     expect run_command("runbook cell --without 'side guard' --without 'side guard'")
-      == reported_without(["side guard"], 1, lines, summary)
+      == reported(1, lines, summary, left_out: ["side guard"])
   })
 }
 
@@ -81,7 +81,7 @@ test "volumes that are left out are listed in the cell's order, near a tool or n
   summary = "Runbook approved: 2 of 2 steps approved, with 3 volumes left out."
   with_files(runbook, guarded_cell, () => {
     expect run_command("--without crane runbook cell --without 'side guard' --without guard")
-      == reported_without(["side guard", "guard", "crane"], 0, lines, summary)
+      == reported(0, lines, summary, left_out: ["side guard", "guard", "crane"])
   })
 }
 

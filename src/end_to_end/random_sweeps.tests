@@ -1,11 +1,9 @@
 // Compares the verdicts on random files with the plain model. These tests call the parsers and the
 // check in place of main, since the report rounds its figures.
-import random
-import parsing/cell_file
-import parsing/runbook_file
+import random { Rng }
 import sweep/review
-import ./plain_sweep
-import ./fixtures { says_half_turn }
+import ./plain_sweep { Place }
+import ./fixtures { says_half_turn, verdicts_on }
 
 const samples = 200
 
@@ -38,78 +36,88 @@ fn expect_contacts(
   }
 }
 
-test "the verdicts on random files match a plain model of the sweep" (seed: u32) {
-  var rng = random.new(seed)
-  model = plain_sweep.random_cell(edit rng)
-  places = List.filled_by(5, _ => plain_sweep.random_place(edit rng, 400))
-  changes = ["attach camera", "attach probe", "detach camera", "detach probe attach camera", ""]
-  carried: List<List<Text>> = [[], ["camera"], ["camera", "probe"], ["probe"], ["camera"]]
-  mounted: List<List<Text>> = [["camera"], ["probe"], [], ["camera"], []]
-  var runbook = ""
-  for index, place in places {
-    runbook.add("{index} {place.in_runbook()} {changes[index]}\n")
+// The tools that a step's move carries, the changes at its end, and the tools that those mount.
+data Tooling { carried: List<Text>, changes: Text = "", mounted: List<Text> = [] }
+
+const toolings: List<Tooling> = [
+  Tooling { carried: [], changes: "attach camera", mounted: ["camera"] },
+  Tooling { carried: ["camera"], changes: "attach probe", mounted: ["probe"] },
+  Tooling { carried: ["camera", "probe"] },
+  Tooling { carried: ["camera", "probe"], changes: "detach camera" },
+  Tooling { carried: ["probe"], changes: "detach probe attach camera", mounted: ["camera"] },
+  Tooling { carried: ["camera"], changes: "attach probe detach camera", mounted: ["probe"] },
+  Tooling { carried: ["probe"] },
+]
+
+// How a step's move is written, and what the model makes of it. `end` is the flange's place.
+data ModelStep { words: Text, guide: Text? = none, move: plain_sweep.Move, end: Place }
+
+fn flange_step(start: Place, end: Place) -> ModelStep {
+  ModelStep { words: end.in_runbook(), move: plain_sweep.Move(start, end), end }
+}
+
+fn random_tip_step(edit rng: Rng, start: Place, name: Str, tool: plain_sweep.Tool) -> ModelStep {
+  tip = tool.mount.placing(tool.tip)
+  from = start.placing(tip)
+  written = plain_sweep.random_place(edit rng, 400)
+  (words, to) = match rng.below(3) {
+    0 => (written.in_runbook(), written)
+    1 => (written.in_runbook("by"), from.placing(written))
+    else => (written.in_runbook("by").cut_text(" rpy").0, from.placing(written.without_turn()))
   }
 
-  cell = cell_file.parse(model.json())
-  verdicts = review.check_runbook(cell, runbook_file.parse(runbook, cell.tools))
-  expect verdicts.map(verdict => verdict.tools) == carried
-  for index, verdict in verdicts {
-    (from, to) = (places[max(index - 1, 0)], places[index])
-    move = plain_sweep.Move(from, to)
-    expect says_half_turn(verdict) == (move.is_half_turn() and not carried[index].is_empty())
-    expect_contacts(model, carried[index], move, verdict.contacts)
-    expect_contacts(model, mounted[index], plain_sweep.Move(to, to), verdict.mounting_contacts)
+  ModelStep {
+    words: "tip {name} {words}",
+    guide: name,
+    move: plain_sweep.Move.guided(from, to, tip),
+    end: to.placing(tip.reversed()),
   }
 }
 
-test "the verdicts on random runbooks with tips match the plain model too" (seed: u32) {
-  var rng = random.new(seed)
-  model = plain_sweep.random_cell(edit rng)
-  changes = ["attach probe", "detach camera", "attach camera detach probe", "attach probe", ""]
-  carried: List<List<Text>> = [
-    ["camera"],
-    ["camera", "probe"],
-    ["probe"],
-    ["camera"],
-    ["camera", "probe"],
-  ]
-  mounted: List<List<Text>> = [["probe"], [], ["camera"], ["probe"], []]
+// Returns a step for each of the toolings. A tip guides each later one by `tip_chance`.
+fn random_steps(edit rng: Rng, model: plain_sweep.Cell, tip_chance: F64) -> List<ModelStep> {
   var flange = plain_sweep.random_place(edit rng, 400)
-  var runbook = "9 {flange.in_runbook()} attach camera\n"
-  var expected = List<(Text?, plain_sweep.Move, plain_sweep.Move)>()
-  for index, tools in carried {
-    start = flange
-    written = plain_sweep.random_place(edit rng, 400)
-    guide: Text? = if rng.chance(0.8) { tools[rng.below(tools.size)] } else { none }
-    move = if guide is some(name) {
-      tip = model.tools[name].mount.placing(model.tools[name].tip)
-      from = start.placing(tip)
-      (words, to) = match rng.below(3) {
-        0 => (written.in_runbook(), written)
-        1 => (written.in_runbook("by"), from.placing(written))
-        else => (written.in_runbook("by").cut_text(" rpy").0, from.placing(written.without_turn()))
-      }
-
-      runbook.add("{index} tip {name} {words} {changes[index]}\n")
-      flange = to.placing(tip.reversed())
-      plain_sweep.Move.guided(from, to, tip)
+  var steps: List<ModelStep> = [flange_step(flange, flange)]
+  for tooling in toolings[1..] {
+    step = if rng.chance(tip_chance) {
+      name = tooling.carried[rng.below(tooling.carried.size)]
+      random_tip_step(edit rng, flange, name, model.tools[name])
     } else {
-      runbook.add("{index} {written.in_runbook()} {changes[index]}\n")
-      flange = written
-      plain_sweep.Move(start, flange)
+      flange_step(flange, plain_sweep.random_place(edit rng, 400))
     }
 
-    expected.push((guide, move, plain_sweep.Move(flange, flange)))
+    flange = step.end
+    steps.push(step)
   }
 
-  cell = cell_file.parse(model.json())
-  verdicts = review.check_runbook(cell, runbook_file.parse(runbook, cell.tools))
-  expect verdicts[1..].map(verdict => verdict.tools) == carried
-  for index, (guide, move, standing) in expected {
-    verdict = verdicts[index + 1]
-    expect verdict.guide == guide
-    expect says_half_turn(verdict) == move.is_half_turn()
-    expect_contacts(model, carried[index], move, verdict.contacts)
-    expect_contacts(model, mounted[index], standing, verdict.mounting_contacts)
+  steps
+}
+
+fn expect_verdicts_to_match_model(seed: u32, tip_chance: F64) {
+  var rng = random.new(seed)
+  model = plain_sweep.random_cell(edit rng)
+  steps = random_steps(edit rng, model, tip_chance)
+  var runbook = ""
+  for index, step in steps {
+    runbook.add("{index} {step.words} {toolings[index].changes}\n")
   }
+
+  verdicts = verdicts_on(runbook, model.json())
+  expect verdicts.map(verdict => verdict.tools) == toolings.map(tooling => tooling.carried)
+  for index, step in steps {
+    (verdict, tooling) = (verdicts[index], toolings[index])
+    standing = plain_sweep.Move(step.end, step.end)
+    expect verdict.guide == step.guide
+    expect says_half_turn(verdict) == (step.move.is_half_turn() and not tooling.carried.is_empty())
+    expect_contacts(model, tooling.carried, step.move, verdict.contacts)
+    expect_contacts(model, tooling.mounted, standing, verdict.mounting_contacts)
+  }
+}
+
+test "the verdicts on random files match a plain model of the sweep" (seed: u32) {
+  expect_verdicts_to_match_model(seed, tip_chance: 0.0)
+}
+
+test "the verdicts on random runbooks with tips match the plain model too" (seed: u32) {
+  expect_verdicts_to_match_model(seed, tip_chance: 0.8)
 }
