@@ -93,6 +93,31 @@ test "a name is taken as it is, even if it looks like an option" with scenarios 
   })
 }
 
+test "a control character in a name is matched as it is, and replaced in the report"
+    with scenarios {
+  cell = `{"margin": 0, "volumes": {"crate\nStep 3: approved":`
+    + `{"shape": "box", "size": [100, 100, 100], "at": [500, 0, 0], "rpy": [0, 0, 45]},`
+    + `"side\tguard": {"shape": "sphere", "radius": 10, "at": [200, 0, 0]}},`
+    + `"tools": {"ball": {"mount": {"at": [0, 0, 0]},`
+    + `"parts": [{"shape": "sphere", "radius": 10, "at": [0, 0, 0]}]}}}`
+  stdout = """
+    Tools must stay more than 0 mm from every keep-out volume.
+    Left out of this check: side\u{fffd}guard
+
+    Step 1: approved, carrying no tool
+    Step 2: REJECTED, carrying ball
+      ball and crate\u{fffd}Step 3: approved: contact begins at 41.9% of the move, smallest clearance 0.00 mm
+
+    Runbook REJECTED: 1 of 2 steps approved, with 1 volume left out.
+
+    """
+
+  with_files("1 at 0 0 0 rpy 0 0 0 attach ball\n2 at 1000 0 0 rpy 0 0 0\n", cell, () => {
+    expect run_command("runbook cell --without 'side\tguard'")
+      == CommandResult { exit_code: 1, stdout }
+  })
+}
+
 test "the first unknown volume is refused, before any mistake in the runbook" with scenarios {
   with_files(
     each(example_runbook, "10 at 600 0 1150 rpy 0 90 -60 attach drill\n"),

@@ -39,6 +39,75 @@ test "a tool that's mounted exactly at the margin rejects its step" with scenari
   })
 }
 
+test "contacts that tie are in the order of attaching, and then in the cell's" with scenarios {
+  runbook = """
+    1 at 0 0 500 rpy 0 0 0 attach brush attach gauge
+    2 detach brush
+    3 attach brush
+    4 at 0 0 0 rpy 0 0 0
+    5 at 1000 0 0 rpy 0 0 0 attach camera  # Four contacts tie, and a fifth comes from the mounting.
+    """
+
+  cell = `{"margin": 25, "volumes": {`
+    + `"pipe": {"shape": "sphere", "radius": 10, "at": [0, 35, 0]},`
+    + `"clamp": {"shape": "sphere", "radius": 10, "at": [0, -30, 0]},`
+    + `"post": {"shape": "sphere", "radius": 10, "at": [1000, 0, 140]}},`
+    + `"tools": {"brush": {"mount": {"at": [0, 0, 0]},`
+    + `"parts": [{"shape": "sphere", "radius": 10, "at": [0, 0, 0]}]},`
+    + `"gauge": {"mount": {"at": [0, 0, 0]},`
+    + `"parts": [{"shape": "sphere", "radius": 5, "at": [0, 0, 0]}]},`
+    + `"camera": {"mount": {"at": [0, 0, 100]},`
+    + `"parts": [{"shape": "sphere", "radius": 10, "at": [0, 0, 0]}]}}}`
+  lines = [
+    "Step 1: approved, carrying no tool",
+    "Step 2: approved, carrying brush, gauge",
+    "Step 3: approved, carrying gauge",
+    "Step 4: REJECTED, carrying gauge, brush",
+    "  brush and clamp: contact begins at 93.3% of the move, smallest clearance 10.00 mm",
+    "  brush and pipe: contact begins at 94.3% of the move, smallest clearance 15.00 mm",
+    "  gauge and clamp: contact begins at 94.7% of the move, smallest clearance 15.00 mm",
+    "  gauge and pipe: contact begins at 96.1% of the move, smallest clearance 20.00 mm",
+    "Step 5: REJECTED, carrying gauge, brush",
+    "  gauge and pipe: contact begins at 0.0% of the move, smallest clearance 20.00 mm",
+    "  gauge and clamp: contact begins at 0.0% of the move, smallest clearance 15.00 mm",
+    "  brush and pipe: contact begins at 0.0% of the move, smallest clearance 15.00 mm",
+    "  brush and clamp: contact begins at 0.0% of the move, smallest clearance 10.00 mm",
+    "  camera and post: contact begins as the tool is mounted, smallest clearance 20.00 mm",
+  ]
+
+  with_files(runbook, cell, () => {
+    expect run_command("runbook cell")
+      == reported(1, lines, "Runbook REJECTED: 3 of 5 steps approved.")
+  })
+}
+
+test "a turn goes the shorter way around, however its angles are written" with scenarios {
+  runbook = """
+    1 at 0 0 0 rpy 0 0 0 attach ball
+    2 at 0 0 0 rpy 0 0 360  # No turn.
+    3 at 0 0 0 rpy 0 0 -10
+    4 at 0 0 0 rpy 0 0 200  # Back by 150 degrees, and not on by 210.
+    """
+
+  cell = `{"margin": 25, "volumes": {`
+    + `"post": {"shape": "sphere", "radius": 10, "at": [0, 500, 0]},`
+    + `"lamp": {"shape": "sphere", "radius": 10, "at": [0, -500, 0]}},`
+    + `"tools": {"ball": {"mount": {"at": [500, 0, 0]},`
+    + `"parts": [{"shape": "sphere", "radius": 10, "at": [0, 0, 0]}]}}}`
+  lines = [
+    "Step 1: approved, carrying no tool",
+    "Step 2: approved, carrying ball",
+    "Step 3: approved, carrying ball",
+    "Step 4: REJECTED, carrying ball",
+    "  ball and lamp: contact begins at 49.9% of the move, smallest clearance 0.00 mm",
+  ]
+
+  with_files(runbook, cell, () => {
+    expect run_command("runbook cell")
+      == reported(1, lines, "Runbook REJECTED: 3 of 4 steps approved.")
+  })
+}
+
 // A rail along x, with a wall across it at x = 500. The low tool runs into the wall, and comes
 // within the margin from x = 450 to 550. The high tool passes over it.
 const rail_cell = """

@@ -34,6 +34,13 @@ test "no step is lost to a byte-order mark or a kind of line ending" {
   expect parse(source, tools).map(step => step.number) == ["1", "2", "3"]
 }
 
+test "a runbook may begin with two byte-order marks, but not with three" {
+  step = "1 at 0 0 0 rpy 0 0 0"
+  expect parse("\u{feff}\u{feff}{step}", tools) == parse(step, tools)
+  expect mistake_in("\u{feff}\u{feff}\u{feff}{step}")
+    == "line 1: expected a step number, but found '\u{feff}1'"
+}
+
 test "a comment can't hide a step behind a line break that only some editors show" {
   line_break = each("\u{b}", "\u{c}", "\u{85}", "\u{2028}", "\u{2029}")
   expect problem("2 detach probe # done{line_break}3 attach camera")
