@@ -2,7 +2,8 @@
 import random
 import server/scenarios { run_command }
 import ../main { with_files }
-import ./plain_sweep
+import ./file_text { cell_json }
+import ./random_models { random_roll }
 import ./fixtures {
   example_cell, cell_with_tip, cell_with_guides, reported, says_half_turn, verdicts_on,
 }
@@ -159,8 +160,8 @@ test "from any pose, just a turn of 179.99 degrees or more has to be clear both 
   for turn in Turn.all {
     for side in [1, -1] {
       sign = if rng.chance(0.5) { 1 } else { -1 }
-      (runbook, model) = plain_sweep.random_roll(edit rng, turn.fine_angle * sign, side * sign)
-      verdict = verdicts_on(runbook, model.json())[2]
+      (runbook, model) = random_roll(edit rng, turn.fine_angle * sign, side * sign)
+      verdict = verdicts_on(runbook, cell_json(model))[2]
       expect verdict.is_approved() == (side != turn.way and not turn.is_half_turn)
       expect says_half_turn(verdict) == turn.is_half_turn
     }

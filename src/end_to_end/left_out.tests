@@ -2,7 +2,8 @@
 import random
 import server/scenarios { CommandResult, run_command, write_file }
 import ../main { with_files }
-import ./plain_sweep
+import ./file_text { cell_json, pose_words }
+import ./random_models { random_body, random_cell, random_place }
 import ./fixtures {
   example_cell, example_runbook, cell_with_tip, move_with_tip, move_without_tools, one_wall,
   refusal, reported,
@@ -194,12 +195,12 @@ fn less_volumes(report: Str, left_out: [Text]) -> CommandResult {
 test "on random files, the report loses just the contacts of what's left out" (seed: u32)
     with scenarios {
   var rng = random.new(seed)
-  var model = plain_sweep.random_cell(edit rng)
-  model.volumes["guard"] = plain_sweep.random_body(edit rng, false, 400)
+  var model = random_cell(edit rng)
+  model.volumes["guard"] = random_body(edit rng, false, 400)
   model.volumes["twin"] = model.volumes["press"]  // Their contacts tie.
   var runbook = ""
   for index, changes in ["attach probe", "attach camera", "detach probe"] {
-    runbook.add("{index} {plain_sweep.random_place(edit rng, 400).in_runbook()} {changes}\n")
+    runbook.add("{index} {pose_words(random_place(edit rng, 400))} {changes}\n")
   }
 
   var names = model.volumes.keys()
@@ -207,7 +208,7 @@ test "on random files, the report loses just the contacts of what's left out" (s
   names.truncate(rng.between(1, 3))
   options = names.map(name => "--without {name}").join(" ")
   left_out = model.volumes.keys().filter(name => names.has(name))
-  with_files(runbook, model.json(), () => {
+  with_files(runbook, cell_json(model), () => {
     expect run_command("runbook cell {options}")
       == less_volumes(run_command("runbook cell").stdout, left_out)
   })

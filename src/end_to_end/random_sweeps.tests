@@ -2,7 +2,9 @@
 // check in place of main, since the report rounds its figures.
 import random { Rng }
 import sweep/review
+import ./file_text { cell_json, pose_words }
 import ./plain_sweep { Place }
+import ./random_models { random_cell, random_place }
 import ./fixtures { says_half_turn, verdicts_on }
 
 const samples = 200
@@ -53,17 +55,17 @@ const toolings: List<Tooling> = [
 data ModelStep { words: Text, guide: Text? = none, move: plain_sweep.Move, end: Place }
 
 fn flange_step(start: Place, end: Place) -> ModelStep {
-  ModelStep { words: end.in_runbook(), move: plain_sweep.Move(start, end), end }
+  ModelStep { words: pose_words(end), move: plain_sweep.Move(start, end), end }
 }
 
 fn random_tip_step(edit rng: Rng, start: Place, name: Str, tool: plain_sweep.Tool) -> ModelStep {
   tip = tool.mount.placing(tool.tip)
   from = start.placing(tip)
-  written = plain_sweep.random_place(edit rng, 400)
+  written = random_place(edit rng, 400)
   (words, to) = match rng.below(3) {
-    0 => (written.in_runbook(), written)
-    1 => (written.in_runbook("by"), from.placing(written))
-    else => (written.in_runbook("by").cut_text(" rpy").0, from.placing(written.without_turn()))
+    0 => (pose_words(written), written)
+    1 => (pose_words(written, "by"), from.placing(written))
+    else => (pose_words(written, "by").cut_text(" rpy").0, from.placing(written.without_turn()))
   }
 
   ModelStep {
@@ -76,14 +78,14 @@ fn random_tip_step(edit rng: Rng, start: Place, name: Str, tool: plain_sweep.Too
 
 // Returns a step for each of the toolings. A tip guides each later one by `tip_chance`.
 fn random_steps(edit rng: Rng, model: plain_sweep.Cell, tip_chance: F64) -> List<ModelStep> {
-  var flange = plain_sweep.random_place(edit rng, 400)
+  var flange = random_place(edit rng, 400)
   var steps: List<ModelStep> = [flange_step(flange, flange)]
   for tooling in toolings[1..] {
     step = if rng.chance(tip_chance) {
       name = tooling.carried[rng.below(tooling.carried.size)]
       random_tip_step(edit rng, flange, name, model.tools[name])
     } else {
-      flange_step(flange, plain_sweep.random_place(edit rng, 400))
+      flange_step(flange, random_place(edit rng, 400))
     }
 
     flange = step.end
@@ -95,14 +97,14 @@ fn random_steps(edit rng: Rng, model: plain_sweep.Cell, tip_chance: F64) -> List
 
 fn expect_verdicts_to_match_model(seed: u32, tip_chance: F64) {
   var rng = random.new(seed)
-  model = plain_sweep.random_cell(edit rng)
+  model = random_cell(edit rng)
   steps = random_steps(edit rng, model, tip_chance)
   var runbook = ""
   for index, step in steps {
     runbook.add("{index} {step.words} {toolings[index].changes}\n")
   }
 
-  verdicts = verdicts_on(runbook, model.json())
+  verdicts = verdicts_on(runbook, cell_json(model))
   expect verdicts.map(verdict => verdict.tools) == toolings.map(tooling => tooling.carried)
   for index, step in steps {
     (verdict, tooling) = (verdicts[index], toolings[index])
