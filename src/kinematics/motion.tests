@@ -1,15 +1,10 @@
 import random
 import vectors { vec3 }
 import model/plain
+import model/samples { is_same_pose }
 import model/solids { pose }
 
 fn yawed(degrees: F64) -> Pose { pose([0.0; 3], [0.0, 0.0, degrees]) }
-
-fn is_same_pose(a: Pose, b: Pose) -> Bool {
-  [vec3(1.0, 0.0, 0.0), vec3(0.0, 1.0, 0.0), vec3(0.0, 0.0, 1.0)].all(
-    point => (a.transform_point(point) - b.transform_point(point)).length() < 1e-9
-  )
-}
 
 test "position and orientation change at an even rate" {
   motions = between(yawed(0.0), pose([100.0, 0.0, 40.0], [0.0, 0.0, 120.0]))

@@ -1,9 +1,6 @@
 import model/runbook { Guide }
-import model/solids { pose }
-
-fn step(x: F64, attaches: List<ToolId> = [], detaches: List<ToolId> = []) -> Step {
-  Step { number: "{x}", pose: pose([x, 0.0, 0.0]), attaches, detaches }
-}
+import model/samples { step }
+import model/solids
 
 test "each move begins where the one before it ended" {
   moves = plan([step(1.0), step(2.0), step(5.0)])

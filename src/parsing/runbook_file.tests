@@ -1,15 +1,12 @@
-import model/solids { Solid, pose }
+import model/samples { ball, tool }
+import model/solids { pose }
 
-fn tool(name: Str) -> Tool {
-  Tool {
-    name,
-    mount: Pose.identity(),
-    parts: [Solid { shape: :sphere(1.0), pose: Pose.identity() }],
-  }
+const probe = Tool {
+  ..tool("probe", [ball(1.0)], pose([0.0, 0.0, 50.0])),
+  tip: pose([0.0, 0.0, 600.0]),
 }
 
-const probe = Tool { ..tool("probe"), mount: pose([0.0, 0.0, 50.0]), tip: pose([0.0, 0.0, 600.0]) }
-const tools: List<Tool> = [probe, tool("camera")]
+const tools: List<Tool> = [probe, tool("camera", [ball(1.0)])]
 
 test "poses and tool changes are read, and a step without a pose stays where it is" {
   source = """

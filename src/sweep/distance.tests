@@ -1,6 +1,7 @@
 import random
 import vectors { vec3 }
 import model/plain
+import model/samples { ball }
 import model/solids { pose }
 
 fn Bounds.is_about(self, expected: F64) -> Bool {
@@ -15,8 +16,6 @@ fn rod(position: [F64; 3], angles: [F64; 3] = [0.0; 3]) -> Solid {
   Solid { shape: :cylinder(1.0, 100.0), pose: pose(position, angles) }
 }
 
-fn ball(position: [F64; 3]) -> Solid { Solid { shape: :sphere(1.0), pose: pose(position) } }
-
 test "distances that are known from geometry" {
   here = [0.0; 3]
   expect between(cube(here), cube([5.0, 0.5, 0.0])).is_about(3.0)
@@ -24,8 +23,8 @@ test "distances that are known from geometry" {
   expect between(cube(here), cube([5.0, 0.0, 0.0], [0.0, 0.0, 45.0])).is_about(4.0 - F64(2).sqrt())
   expect between(rod(here), rod([3.0, 4.0, 20.0])).is_about(3.0)
   expect between(rod(here), rod([7.0, 10.0, 20.0], [90.0, 0.0, 0.0])).is_about(5.0)
-  expect between(rod(here), ball([0.0, 4.0, 54.0])).is_about(4.0)
-  expect between(ball(here), ball([3.0, 4.0, 0.0])).is_about(3.0)
+  expect between(rod(here), ball(1.0, [0.0, 4.0, 54.0])).is_about(4.0)
+  expect between(ball(1.0, here), ball(1.0, [3.0, 4.0, 0.0])).is_about(3.0)
 }
 
 test "solids that touch, cross or hold each other are 0 apart" {
@@ -34,13 +33,13 @@ test "solids that touch, cross or hold each other are 0 apart" {
   expect between(cube(here), cube(here)).is_about(0.0)
   expect between(cube(here), cube([2.0, 0.0, 0.0])).is_about(0.0)
   expect between(rod(here), rod([0.5, 30.0, 30.0], [90.0, 0.0, 0.0])).is_about(0.0)
-  expect between(each(cube(here), rod(here), ball(here)), room).is_about(0.0)
+  expect between(each(cube(here), rod(here), ball(1.0, here)), room).is_about(0.0)
 }
 
 test "a hull includes what lies between its two ends" {
   (first, last) = (cube([-50.0, 0.0, 0.0]), cube([50.0, 0.0, 0.0]))
-  expect from_hull(first, last, ball([7.0, 10.0, 0.0]), F64.infinity()).is_about(8.0)
-  expect from_hull(first, last, ball([7.0, 0.0, 0.0]), F64.infinity()).is_about(0.0)
+  expect from_hull(first, last, ball(1.0, [7.0, 10.0, 0.0]), F64.infinity()).is_about(8.0)
+  expect from_hull(first, last, ball(1.0, [7.0, 0.0, 0.0]), F64.infinity()).is_about(0.0)
 }
 
 test "the bounds meet, and agree with the plain measure" (seed: u32) {
@@ -72,7 +71,7 @@ test "the distance to a sphere is what the closed formula gives" (seed: u32) {
   solid = plain.random_solid(edit rng, 2_000.0, 500.0)
   center = plain.random_pose(edit rng, 500.0).at
   expected = max((plain.closest_point(solid, center) - center).length() - 1.0, 0.0)
-  expect between(solid, ball([center.x, center.y, center.z])).is_about(expected)
+  expect between(solid, ball(1.0, [center.x, center.y, center.z])).is_about(expected)
 }
 
 // Starts from a face, an edge or a corner of one solid, and stands the other one just off it.

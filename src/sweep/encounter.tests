@@ -1,10 +1,7 @@
 import random
 import model/plain
+import model/samples { ball }
 import model/solids { Pose, pose }
-
-fn ball(radius: F64, position: [F64; 3]) -> Solid {
-  Solid { shape: :sphere(radius), pose: pose(position) }
-}
 
 fn block(size: [F64; 3], position: [F64; 3]) -> Solid {
   Solid { shape: :box(solids.vector(size)), pose: pose(position) }
@@ -20,13 +17,13 @@ fn Encounter.has_contact_at(self, margin: F64, expected: F64) -> Bool {
 
 test "a grain that crosses a foil is caught, though both ends are clear" {
   foil = block([0.001, 100.0, 100.0], [61_803.0, 0.0, 0.0])
-  crossing = moving_to(pose([100_000.0, 0.0, 0.0]), ball(0.001, [0.0; 3]), foil)
+  crossing = moving_to(pose([100_000.0, 0.0, 0.0]), ball(0.001), foil)
   expect crossing.has_contact_at(0.0, 0.61803)
 }
 
 test "contact begins at the margin" {
   wall = block([100.0, 500.0, 500.0], [550.0, 0.0, 0.0])
-  expect moving_to(pose([1000.0, 0.0, 0.0]), ball(20.0, [0.0; 3]), wall).has_contact_at(30.0, 0.45)
+  expect moving_to(pose([1000.0, 0.0, 0.0]), ball(20.0), wall).has_contact_at(30.0, 0.45)
 }
 
 test "a swing is caught where the straight line between its ends is clear" {
@@ -67,12 +64,12 @@ test "a near miss isn't taken for the start of a later contact" {
 
 test "a shallow approach is followed all the way to the margin" {
   wall = block([5000.0, 100.0, 500.0], [0.0, 85.1, 0.0])
-  drift = moving_to(pose([1000.0, 0.2, 0.0]), ball(10.0, [0.0; 3]), wall)
+  drift = moving_to(pose([1000.0, 0.2, 0.0]), ball(10.0), wall)
   expect drift.has_contact_at(25.0, 0.5)
 }
 
 test "a contact at the very end counts, and so does one without any motion" {
-  (tip, post) = (ball(10.0, [0.0; 3]), ball(10.0, [100.0, 0.0, 0.0]))
+  (tip, post) = (ball(10.0), ball(10.0, [100.0, 0.0, 0.0]))
   expect moving_to(pose([80.0, 0.0, 0.0]), tip, post).has_contact_at(0.0, 1.0)
   expect moving_to(Pose.identity(), tip, post).first_contact(81.0) == 0
   expect moving_to(Pose.identity(), tip, post).first_contact(79.0) is none
@@ -139,7 +136,7 @@ test "a volume that a part touches on its way is never missed" (seed: u32) {
 }
 
 test "the smallest clearance may be at either end or between them" {
-  tip = ball(10.0, [0.0; 3])
+  tip = ball(10.0)
   for x in [-30.0, 1030.0] {
     passing = moving_to(pose([1000.0, 0.0, 0.0]), tip, ball(10.0, [x, 40.0, 0.0]))
     expect passing.smallest_clearance().is_near(30.0, 0.002)
@@ -157,7 +154,7 @@ test "the smallest clearance of a swing is at the top of its arc" {
 
 test "the smallest clearance is 0 for a part that goes through a volume" {
   foil = block([0.001, 100.0, 100.0], [618.0, 0.0, 0.0])
-  crossing = moving_to(pose([1000.0, 0.0, 0.0]), ball(0.001, [0.0; 3]), foil)
+  crossing = moving_to(pose([1000.0, 0.0, 0.0]), ball(0.001), foil)
   expect crossing.smallest_clearance() <= 0.001
 }
 

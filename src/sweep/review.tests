@@ -1,19 +1,10 @@
 import random
 import kinematics/tips
 import model/runbook { Guide }
+import model/samples { ball, step, tool }
 import model/solids { Pose, pose }
 
-fn ball(position: [F64; 3]) -> Solid { Solid { shape: :sphere(10.0), pose: pose(position) } }
-
-fn post(name: Str, position: [F64; 3]) -> Volume { Volume { name, solid: ball(position) } }
-
-fn tool(name: Str, parts: List<Solid>, mount: Pose = Pose.identity()) -> Tool {
-  Tool { name, mount, parts }
-}
-
-fn step(x: F64, yaw: F64 = 0.0, attaches: List<ToolId> = [], detaches: List<ToolId> = []) -> Step {
-  Step { number: "{x}", pose: pose([x, 0.0, 0.0], [0.0, 0.0, yaw]), attaches, detaches }
-}
+fn post(name: Str, position: [F64; 3]) -> Volume { Volume { name, solid: ball(10.0, position) } }
 
 fn summary(contacts: [Contact]) -> List<Text> {
   contacts.map(
@@ -25,7 +16,7 @@ fn summary(contacts: [Contact]) -> List<Text> {
 const blocked = Cell {
   margin: 30.0,
   volumes: [post("post", [500.0, 0.0, 0.0])],
-  tools: [tool("tip", [ball([0.0; 3])])],
+  tools: [tool("tip", [ball(10.0)])],
 }
 
 test "only the moves that carry a tool through a volume are rejected" {
@@ -44,7 +35,7 @@ test "only the moves that carry a tool through a volume are rejected" {
 }
 
 test "a tool that isn't attached is neither listed nor checked" {
-  cell = Cell { ..blocked, tools: [tool("mast", [ball([0.0, 0.0, 300.0])])] + blocked.tools }
+  cell = Cell { ..blocked, tools: [tool("mast", [ball(10.0, [0.0, 0.0, 300.0])])] + blocked.tools }
   verdicts = check_runbook(cell, [
     step(0.0, attaches: [0, 1]),
     step(100.0, detaches: [1]),
@@ -66,7 +57,7 @@ test "each tool is checked against each volume, and contacts come earliest first
       post("aside", [500.0, 400.0, 0.0]),
       post("high", [200.0, 0.0, 340.0]),
     ],
-    tools: [tool("tip", [ball([0.0; 3])]), tool("mast", [ball([0.0, 0.0, 300.0])])],
+    tools: [tool("tip", [ball(10.0)]), tool("mast", [ball(10.0, [0.0, 0.0, 300.0])])],
   }
 
   verdicts = check_runbook(cell, [step(0.0, attaches: [0, 1]), step(1000.0)])
@@ -79,7 +70,7 @@ test "a part is placed through its tool's mount, and then through the flange" {
   cell = Cell {
     margin: 30.0,
     volumes: [post("post", [-345.0, 0.0, 0.0])],
-    tools: [tool("elbow", [ball([200.0, 0.0, 0.0])], mount)],
+    tools: [tool("elbow", [ball(10.0, [200.0, 0.0, 0.0])], mount)],
   }
 
   verdicts = check_runbook(cell, [step(0.0, 90.0, attaches: [0]), step(0.0, 90.0)])
@@ -87,7 +78,11 @@ test "a part is placed through its tool's mount, and then through the flange" {
 }
 
 test "the first contact and the smallest clearance may come from different parts" {
-  fork = tool("fork", [ball([0.0, 25.0, 0.0]), ball([200.0, 40.0, 0.0]), ball([0.0, 45.0, 0.0])])
+  fork = tool("fork", [
+    ball(10.0, [0.0, 25.0, 0.0]),
+    ball(10.0, [200.0, 40.0, 0.0]),
+    ball(10.0, [0.0, 45.0, 0.0]),
+  ])
   steps = [step(0.0, attaches: [0]), step(1000.0)]
   verdicts = check_runbook(Cell { ..blocked, tools: [fork] }, steps)
   expect summary(verdicts[1].contacts) == ["fork post 0.270 5.00"]
@@ -97,7 +92,7 @@ test "a half turn is rejected if either way around is blocked" {
   cell = Cell {
     margin: 0.0,
     volumes: [post("post", [0.0, each(500.0, -500.0), 0.0])],
-    tools: [tool("arm", [ball([500.0, 0.0, 0.0])])],
+    tools: [tool("arm", [ball(10.0, [500.0, 0.0, 0.0])])],
   }
 
   verdicts = check_runbook(cell, [step(0.0, attaches: [0]), step(0.0, 180.0)])
@@ -111,7 +106,9 @@ test "a half turn's first contact and smallest clearance may come from different
   cell = Cell {
     margin: 30.0,
     volumes: [post("post", [0.0, 500.0 * side, 0.0])],
-    tools: [tool("fork", [ball([500.0, 0.0, 0.0]), ball([-300.0, 400.0 * side, 40.0])])],
+    tools: [
+      tool("fork", [ball(10.0, [500.0, 0.0, 0.0]), ball(10.0, [-300.0, 400.0 * side, 40.0])]),
+    ],
   }
 
   verdicts = check_runbook(cell, [step(0.0, attaches: [0]), step(0.0, 180.0)])
@@ -127,7 +124,7 @@ test "every tool follows the path of the tip that guides its step" {
       post("by the arc", [146.45, -353.55, 40.0]),
       post("by the tip", [603.55, 103.55, 40.0]),
     ],
-    tools: [tool("camera", [ball([0.0; 3])]), tool("probe", [ball([500.0, 0.0, 0.0])])],
+    tools: [tool("camera", [ball(10.0)]), tool("probe", [ball(10.0, [500.0, 0.0, 0.0])])],
   }
 
   swing = Step {
@@ -157,7 +154,7 @@ test "a tool that touches a volume is rejected, however many whole turns its yaw
   cell = Cell {
     margin: 0.0,
     volumes: [Volume { name: "wall", solid: wall }],
-    tools: [tool("arm", [ball([1_000_000.0, 0.0, 0.0])])],
+    tools: [tool("arm", [ball(10.0, [1_000_000.0, 0.0, 0.0])])],
   }
 
   verdicts = check_runbook(cell, [step(0.0, 360.0 * each(0.0, 2718.0, 2763.0), attaches: [0])])
