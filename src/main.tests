@@ -1,7 +1,7 @@
 // The command line and the exit codes. The program's other rules are tested in end_to_end/, which
 // has a file for each subject.
 import server/scenarios { CommandResult, run_command, start_command, write_file }
-import ./end_to_end/fixtures { example_cell, example_runbook, cell_with_tip, refusal }
+import ./end_to_end/fixtures { example_cell, example_runbook, cell_with_ball, refusal }
 
 // Runs `scene` on a simulated machine, where `run_command` runs the real main.
 pub fn with_files(runbook: Str, cell: Str, scene: fn()) {
@@ -9,7 +9,7 @@ pub fn with_files(runbook: Str, cell: Str, scene: fn()) {
 }
 
 test "help prints the usage and checks nothing, even when files are named" with scenarios {
-  with_files(example_runbook, each(example_cell, cell_with_tip("\{}")), () => {
+  with_files(example_runbook, each(example_cell, cell_with_ball("\{}")), () => {
     usage = run_command("--help").stdout
     expect usage.contains("usage") and not usage.contains("Step ")
     expect usage.contains("--without VOLUME")

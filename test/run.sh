@@ -23,18 +23,18 @@ cat > cell.json <<'END'
   "margin": 25,
   "volumes": {"wall": {"shape": "box", "size": [10, 500, 500], "at": [500, 0, 0]}},
   "tools": {
-    "tip": {"mount": {"at": [0, 0, 0]}, "parts": [{"shape": "sphere", "radius": 20, "at": [0, 0, 0]}]}
+    "ball": {"mount": {"at": [0, 0, 0]}, "parts": [{"shape": "sphere", "radius": 20, "at": [0, 0, 0]}]}
   }
 }
 END
 
-printf '1 at 0 0 0 rpy 0 0 0 attach tip\n2 at 400 0 0 rpy 0 0 90\n' > short
+printf '1 at 0 0 0 rpy 0 0 0 attach ball\n2 at 400 0 0 rpy 0 0 90\n' > short
 expect_exit 0 "$PROGRAM" short cell.json
 expect_text out 'Runbook approved: 2 of 2 steps approved.'
 
-printf '1 at 0 0 0 rpy 0 0 0 attach tip\n2 at 1000 0 0 rpy 0 0 90\n' > through
+printf '1 at 0 0 0 rpy 0 0 0 attach ball\n2 at 1000 0 0 rpy 0 0 90\n' > through
 expect_exit 1 "$PROGRAM" through cell.json
-expect_text out 'tip and wall: contact begins at 45.0% of the move, smallest clearance 0.00 mm'
+expect_text out 'ball and wall: contact begins at 45.0% of the move, smallest clearance 0.00 mm'
 
 expect_exit 2 "$PROGRAM" missing cell.json
 expect_text err 'no such file or folder'

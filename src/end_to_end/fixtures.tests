@@ -10,20 +10,20 @@ pub const example_runbook: Str = embed "../../examples/inspection.runbook"
 pub const probing_runbook: Str = embed "../../examples/probing.runbook"
 
 // Returns a cell with the given volumes, and one tool, which is a ball at the flange.
-pub fn cell_with_tip(volumes: Str) -> Text {
-  tip =
+pub fn cell_with_ball(volumes: Str) -> Text {
+  ball =
     `{"mount": {"at": [0, 0, 0]}, "parts": [{"shape": "sphere", "radius": 20, "at": [0, 0, 0]}]}`
-  "\{\"margin\": 25, \"volumes\": {volumes}, \"tools\": \{\"tip\": {tip}}}"
+  "\{\"margin\": 25, \"volumes\": {volumes}, \"tools\": \{\"ball\": {ball}}}"
 }
 
-pub const move_with_tip = "10 at 0 0 0 rpy 0 0 0 attach tip\n20 at 1000 0 0 rpy 0 0 0\n"
+pub const move_with_ball = "10 at 0 0 0 rpy 0 0 0 attach ball\n20 at 1000 0 0 rpy 0 0 0\n"
 pub const move_without_tools = "10 at 0 0 0 rpy 0 0 0\n20 at 1000 0 0 rpy 0 0 0\n"
 
 pub const one_wall = `{"wall": {"shape": "box", "size": [10, 500, 500], "at": [500, 0, 0]}}`
 
 // Returns a cell with the given volumes and three tools. The probe's tip is 650 mm along the
 // flange's z axis, the torch's is off to one side and turned, and the camera has none.
-pub fn cell_with_guides(volumes: Str) -> Text {
+pub fn cell_with_tips(volumes: Str) -> Text {
   probe = `{"mount": {"at": [0, 0, 50]}, "tip": {"at": [0, 0, 600]}, "parts": [`
     + `{"shape": "cylinder", "radius": 30, "length": 100, "at": [0, 0, 50]},`
     + `{"shape": "cylinder", "radius": 5, "length": 500, "at": [0, 0, 350]}]}`

@@ -5,19 +5,19 @@ import ../main { with_files }
 import ./file_text { cell_json }
 import ./random_models { random_roll }
 import ./fixtures {
-  example_cell, cell_with_tip, cell_with_guides, reported, says_half_turn, verdicts_on,
+  example_cell, cell_with_ball, cell_with_tips, reported, says_half_turn, verdicts_on,
 }
 
 test "a half turn is rejected if only the other way around is blocked" with scenarios {
-  cell = cell_with_tip(`{"lamp": {"shape": "sphere", "radius": 30, "at": [0, -500, 0]}}`)
+  cell = cell_with_ball(`{"lamp": {"shape": "sphere", "radius": 30, "at": [0, -500, 0]}}`)
     .replace(`"mount": {"at": [0, 0, 0]}`, `"mount": {"at": [500, 0, 0]}`)
   lines = [
     "Step 10: approved, carrying no tool",
-    "Step 20: REJECTED, carrying tip; a half turn, checked both ways around",
-    "  tip and lamp: contact begins at 45.2% of the move, smallest clearance 0.00 mm",
+    "Step 20: REJECTED, carrying ball; a half turn, checked both ways around",
+    "  ball and lamp: contact begins at 45.2% of the move, smallest clearance 0.00 mm",
   ]
 
-  with_files("10 at 0 0 0 rpy 0 0 0 attach tip\n20 at 0 0 0 rpy 0 0 180\n", cell, () => {
+  with_files("10 at 0 0 0 rpy 0 0 0 attach ball\n20 at 0 0 0 rpy 0 0 180\n", cell, () => {
     expect run_command("runbook cell")
       == reported(1, lines, "Runbook REJECTED: 1 of 2 steps approved.")
   })
@@ -41,7 +41,7 @@ test "a half turn about a tip has to be clear both ways around" with scenarios {
     "Step 40: approved, carrying probe; guided by the tip of probe",
   ]
 
-  with_files(runbook, cell_with_guides(volumes), () => {
+  with_files(runbook, cell_with_tips(volumes), () => {
     expect run_command("runbook cell")
       == reported(1, lines, "Runbook REJECTED: 2 of 4 steps approved.")
   })

@@ -5,7 +5,7 @@ import ../main { with_files }
 import ./file_text { cell_json, pose_words }
 import ./random_models { random_body, random_cell, random_place }
 import ./fixtures {
-  example_cell, example_runbook, cell_with_tip, move_with_tip, move_without_tools, one_wall,
+  example_cell, example_runbook, cell_with_ball, move_with_ball, move_without_tools, one_wall,
   refusal, reported,
 }
 
@@ -136,7 +136,7 @@ test "the first unknown volume is refused, before any mistake in the runbook" wi
 
 test "a mistake in the cell file comes first, even in a volume that's left out" with scenarios {
   with_files(example_runbook, example_cell.replace(`"radius": 120`, `"radius": 0`), () => {
-    write_file("bare", cell_with_tip("\{}"))
+    write_file("bare", cell_with_ball("\{}"))
     name = each("lamp", "lamb")
     expect run_command("runbook cell --without {name}")
       == refusal("cell: volumes.lamp.radius: must be above 0, and at most 1000000")
@@ -162,8 +162,8 @@ test "--without needs a name" with scenarios {
 
 test "leaving out every volume is refused, whatever the runbook holds" with scenarios {
   refused = refusal("every volume is left out, but the cell must have at least one keep-out volume")
-  with_files(each(example_runbook, move_with_tip, move_without_tools, ""), example_cell, () => {
-    write_file("walled", cell_with_tip(one_wall))
+  with_files(each(example_runbook, move_with_ball, move_without_tools, ""), example_cell, () => {
+    write_file("walled", cell_with_ball(one_wall))
     expect run_command("runbook cell --without lamp --without press --without column") == refused
     expect run_command("runbook walled --without wall --without wall") == refused
   })

@@ -1,7 +1,7 @@
 // Steps that a tool's tip guides. Half turns about a tip are in half_turns.tests.
 import server/scenarios { run_command }
 import ../main { with_files }
-import ./fixtures { example_cell, probing_runbook, cell_with_guides, refusal, reported }
+import ./fixtures { example_cell, probing_runbook, cell_with_tips, refusal, reported }
 
 test "the example of moves at a tip" with scenarios {
   lines = [
@@ -37,7 +37,7 @@ test "a tip's path differs from the flange's between the same two poses" with sc
     "  camera and lamp: contact begins at 36.0% of the move, smallest clearance 11.62 mm",
   ]
 
-  with_files(runbook, cell_with_guides(volumes), () => {
+  with_files(runbook, cell_with_tips(volumes), () => {
     expect run_command("runbook cell")
       == reported(1, lines, "Runbook REJECTED: 2 of 4 steps approved.")
   })
@@ -68,7 +68,7 @@ test "after a tip's move, tools are changed where the flange ends up" with scena
     "  torch and pipe: contact begins as the tool is mounted, smallest clearance 15.00 mm",
   ]
 
-  with_files(runbook, cell_with_guides(volumes), () => {
+  with_files(runbook, cell_with_tips(volumes), () => {
     expect run_command("runbook cell")
       == reported(1, lines, "Runbook REJECTED: 2 of 6 steps approved.")
   })
@@ -94,7 +94,7 @@ test "each tip's line begins where the step before left that tip" with scenarios
     "Step 50: approved, carrying probe, torch",
   ]
 
-  with_files(runbook, cell_with_guides(volumes), () => {
+  with_files(runbook, cell_with_tips(volumes), () => {
     expect run_command("runbook cell")
       == reported(1, lines, "Runbook REJECTED: 3 of 5 steps approved.")
   })
@@ -122,7 +122,7 @@ test "a probe tilts about its tip just above a table" with scenarios {
     "Step 70: approved, carrying camera",
   ]
 
-  with_files(runbook, cell_with_guides(volumes), () => {
+  with_files(runbook, cell_with_tips(volumes), () => {
     expect run_command("runbook cell")
       == reported(0, lines, "Runbook approved: 7 of 7 steps approved.")
   })
@@ -138,7 +138,7 @@ test "a step that can't be guided by its tip gets exit code 2, and no report" wi
     ),
   )
 
-  cell = cell_with_guides(`{"lamp": {"shape": "sphere", "radius": 50, "at": [0, 5000, 0]}}`)
+  cell = cell_with_tips(`{"lamp": {"shape": "sphere", "radius": 50, "at": [0, 5000, 0]}}`)
   with_files("10 at 0 0 0 rpy 0 0 0 {rest}\n", cell, () => {
     expect run_command("runbook cell") == refusal("runbook: {message}")
   })

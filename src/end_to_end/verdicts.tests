@@ -1,7 +1,7 @@
 // Which steps are approved, and what the report says of their tools and contacts.
 import server/scenarios { CommandResult, run_command }
 import ../main { with_files }
-import ./fixtures { example_cell, example_runbook, cell_with_tip, one_wall, reported }
+import ./fixtures { example_cell, example_runbook, cell_with_ball, one_wall, reported }
 
 // Step 20's contact begins 12.51 degrees short of the column, where 600 sin(angle) = 100 + 25 + 5.
 // In step 50, the camera's top is at a height of 1270, and the lamp's bottom at 1280.
@@ -30,10 +30,10 @@ test "the example" with scenarios {
 test "a tool that's mounted exactly at the margin rejects its step" with scenarios {
   lines = [
     "Step 10: REJECTED, carrying no tool",
-    "  tip and wall: contact begins as the tool is mounted, smallest clearance 25.00 mm",
+    "  ball and wall: contact begins as the tool is mounted, smallest clearance 25.00 mm",
   ]
 
-  with_files("10 at 450 0 0 rpy 0 0 0 attach tip\n", cell_with_tip(one_wall), () => {
+  with_files("10 at 450 0 0 rpy 0 0 0 attach ball\n", cell_with_ball(one_wall), () => {
     expect run_command("runbook cell")
       == reported(1, lines, "Runbook REJECTED: 0 of 1 step approved.")
   })

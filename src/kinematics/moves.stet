@@ -24,7 +24,7 @@ pub fn plan(steps: [Step]) -> List<Move> {
     moves.push(Move {
       from: steps[max(index - 1, 0)].pose,
       to: step.pose,
-      pivot: step.guide?.tip else Vector.zero(),
+      pivot: step.guide?.pivot else Vector.zero(),
       tools: attached.keys(),
     })
 

@@ -9,9 +9,9 @@ test "each move begins where the one before it ended" {
 }
 
 test "a tip is the pivot for its own step alone" {
-  guide = Guide { tool: 0, tip: solids.vector([0.0, 0.0, 650.0]) }
+  guide = Guide { tool: 0, pivot: solids.vector([0.0, 0.0, 650.0]) }
   moves = plan([step(1.0, attaches: [0]), Step { ..step(2.0), guide }, step(5.0)])
-  expect moves.map(move => move.pivot) == [Vector.zero(), guide.tip, Vector.zero()]
+  expect moves.map(move => move.pivot) == [Vector.zero(), guide.pivot, Vector.zero()]
   expect moves.map(move => (move.from.at.x, move.to.at.x)) == [(1.0, 1.0), (1.0, 2.0), (2.0, 5.0)]
 }
 

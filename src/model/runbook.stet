@@ -13,12 +13,13 @@ pub data Step {
   detaches: List<ToolId> = [],
 }
 
-// The tool whose tip travels straight, in place of the flange. `tip` is relative to the flange.
-pub data Guide { tool: ToolId, tip: Vector }
+// The tool whose tip travels straight, in place of the flange. `pivot` is the position of that tip,
+// relative to the flange.
+pub data Guide { tool: ToolId, pivot: Vector }
 
 // The point that travels straight on the move to `step`, relative to the flange.
 pub spec fn pivot_of(step: Step) -> Vector {
-  if step.guide is some(guide) { guide.tip } else { Vector.zero() }
+  if step.guide is some(guide) { guide.pivot } else { Vector.zero() }
 }
 
 // Whether `tool` is attached on the move to the step at `index`: an earlier step mounted it, and no

@@ -19,11 +19,11 @@ const sample = """
 test "every field reaches the cell" {
   press = Solid { shape: :box(vec3(1.0, 2.0, 3.0)), pose: pose([4.0, 5.0, 6.0], [0.0, 0.0, 30.0]) }
   post = Solid { shape: :cylinder(7.0, 8.0), pose: pose([9.0, 0.0, 0.0], [5.0, 0.0, 0.0]) }
-  tip = Solid { shape: :sphere(2.5), pose: pose([0.0, 0.0, -600.0]) }
+  ball = Solid { shape: :sphere(2.5), pose: pose([0.0, 0.0, -600.0]) }
   expect parse(sample) == Cell {
     margin: 25.0,
     volumes: [Volume { name: "press", solid: press }, Volume { name: "roof post", solid: post }],
-    tools: [Tool { name: "probe", mount: pose([0.0, 0.0, 50.0], [0.0, 45.0, 0.0]), parts: [tip] }],
+    tools: [Tool { name: "probe", mount: pose([0.0, 0.0, 50.0], [0.0, 45.0, 0.0]), parts: [ball] }],
   }
 }
 

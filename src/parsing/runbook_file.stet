@@ -220,22 +220,28 @@ fn Reader.parse_tip_move(self, words: [Str]) -> Movement fails Problem {
   name = words.get(1) else fail Problem.bad_tip_move
   id = @tool_ids.get(name) else fail Problem.unknown_tool(name)
   if not @attached.has(id) { fail Problem.not_attached(name) }
-  tip = @tools[id].mount.times(@tools[id].tip else fail Problem.no_tip(name))
+  tip_from_flange = @tools[id].mount.times(@tools[id].tip else fail Problem.no_tip(name))
 
   (target, word_count) = match words[2..] {
     ["at", _, _, _, "rpy", _, _, _, ..] => (parse_pose(words[2..]), words_in_pose)
     ["by", x, y, z, "rpy", roll, pitch, yaw, ..] => {
       shift = solids.pose(parse_triple(x, y, z), parse_triple(roll, pitch, yaw))
-      (tips.shifted(@flange(), tip, shift), words_in_pose)
+      (tips.shifted(@flange(), tip_from_flange, shift), words_in_pose)
     }
-    ["by", x, y, z, ..] if words.get(6) != "rpy" =>
-      (tips.shifted(@flange(), tip, solids.pose(parse_triple(x, y, z))), words_in_position)
+    ["by", x, y, z, ..] if words.get(6) != "rpy" => (
+      tips.shifted(@flange(), tip_from_flange, solids.pose(parse_triple(x, y, z))),
+      words_in_position,
+    )
     else => fail Problem.bad_tip_move
   }
 
-  pose = tips.flange_for(tip, target)
+  pose = tips.flange_for(tip_from_flange, target)
   if not is_position_in_range(pose.at) { fail Problem.flange_out_of_range }
-  Movement { pose, guide: Guide { tool: id, tip: tip.at }, word_count: 2 + word_count }
+  Movement {
+    pose,
+    guide: Guide { tool: id, pivot: tip_from_flange.at },
+    word_count: 2 + word_count,
+  }
 }
 
 fn parse_triple(a: Str, b: Str, c: Str) -> [F64; 3] fails Problem {
@@ -357,7 +363,7 @@ spec fn is_tip_move_of(
     and given.tool < tools.size
     and tools[given.tool].name == words[1]
     and tools[given.tool].tip is some(from_mount)
-    and identical(given.tip, tools[given.tool].mount.times(from_mount).at)
+    and identical(given.pivot, tools[given.tool].mount.times(from_mount).at)
     and target_of(words[2..], earlier, tools[given.tool].mount.times(from_mount)) is some(target)
     and identical(pose, tips.flange_for(tools[given.tool].mount.times(from_mount), target))
 }
@@ -367,7 +373,7 @@ spec fn tip_move_size(words: [[u8]]) -> Int {
 }
 
 // Where the words after `tip TOOL` ask for the tip to end, in the cell.
-spec fn target_of(words: [[u8]], earlier: [Step], tip: Pose) -> Pose? {
+spec fn target_of(words: [[u8]], earlier: [Step], tip_from_flange: Pose) -> Pose? {
   if words.size < 4 { return none }
   position = try triple_of(words[1], words[2], words[3])
   has_angles = words.size >= 8 and words[4] == "rpy"
@@ -375,7 +381,7 @@ spec fn target_of(words: [[u8]], earlier: [Step], tip: Pose) -> Pose? {
   written = solids.pose(position, angles)
   if words[0] == "at" and has_angles { return written }
   if words[0] != "by" { return none }
-  (try earlier.last()).pose.times(tip).times(written)
+  (try earlier.last()).pose.times(tip_from_flange).times(written)
 }
 
 spec fn triple_of(a: [u8], b: [u8], c: [u8]) -> [F64; 3]? {

@@ -182,7 +182,7 @@ test "a tool change has to be possible" {
   expect problem("2 detach probe\n3 attach probe") == "nothing"
 }
 
-const probe_guide = Guide { tool: 0, tip: solids.vector([0.0, 0.0, 650.0]) }
+const probe_guide = Guide { tool: 0, pivot: solids.vector([0.0, 0.0, 650.0]) }
 
 test "a tip is moved to a pose, and guides its own step alone" {
   source = """

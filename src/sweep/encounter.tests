@@ -53,12 +53,12 @@ test "sliding along a wall is clear just outside the margin, but not at it" {
   expect slide.first_contact(25.0) == 0
 }
 
-// The tip starts 0.0005 mm outside the wall's margin and swings away from it. It's only back there
+// The part starts 0.0005 mm outside the wall's margin and swings away from it. It's only back there
 // after 120 of its 160 degrees.
 test "a near miss isn't taken for the start of a later contact" {
   wall = block([5000.0, 100.0, 500.0], [0.0, 164.9995, 0.0])
-  tip = ball(10.0, [F64(187_500).sqrt(), 250.0, 0.0])
-  swing = moving_to(pose([0.0; 3], [0.0, 0.0, 160.0]), tip, wall)
+  part = ball(10.0, [F64(187_500).sqrt(), 250.0, 0.0])
+  swing = moving_to(pose([0.0; 3], [0.0, 0.0, 160.0]), part, wall)
   expect swing.first_contact(25.0) is some(tick) and fraction(tick).is_near(0.75, 0.0001)
 }
 
@@ -69,10 +69,10 @@ test "a shallow approach is followed all the way to the margin" {
 }
 
 test "a contact at the very end counts, and so does one without any motion" {
-  (tip, post) = (ball(10.0), ball(10.0, [100.0, 0.0, 0.0]))
-  expect moving_to(pose([80.0, 0.0, 0.0]), tip, post).has_contact_at(0.0, 1.0)
-  expect moving_to(Pose.identity(), tip, post).first_contact(81.0) == 0
-  expect moving_to(Pose.identity(), tip, post).first_contact(79.0) is none
+  (part, post) = (ball(10.0), ball(10.0, [100.0, 0.0, 0.0]))
+  expect moving_to(pose([80.0, 0.0, 0.0]), part, post).has_contact_at(0.0, 1.0)
+  expect moving_to(Pose.identity(), part, post).first_contact(81.0) == 0
+  expect moving_to(Pose.identity(), part, post).first_contact(79.0) is none
 }
 
 fn random_encounter(edit rng: random.Rng) -> Encounter {
@@ -136,13 +136,13 @@ test "a volume that a part touches on its way is never missed" (seed: u32) {
 }
 
 test "the smallest clearance may be at either end or between them" {
-  tip = ball(10.0)
+  part = ball(10.0)
   for x in [-30.0, 1030.0] {
-    passing = moving_to(pose([1000.0, 0.0, 0.0]), tip, ball(10.0, [x, 40.0, 0.0]))
+    passing = moving_to(pose([1000.0, 0.0, 0.0]), part, ball(10.0, [x, 40.0, 0.0]))
     expect passing.smallest_clearance().is_near(30.0, 0.002)
   }
 
-  passing = moving_to(pose([1000.0, 0.0, 0.0]), tip, ball(10.0, [618.0, 40.0, 0.0]))
+  passing = moving_to(pose([1000.0, 0.0, 0.0]), part, ball(10.0, [618.0, 40.0, 0.0]))
   expect passing.smallest_clearance().is_near(20.0, 0.002)
 }
 

@@ -12,11 +12,11 @@ fn summary(contacts: [Contact]) -> List<Text> {
   )
 }
 
-// A tip at the flange, and a post in its way, halfway from x = 0 to x = 1000.
+// A ball at the flange, and a post in its way, halfway from x = 0 to x = 1000.
 const blocked = Cell {
   margin: 30.0,
   volumes: [post("post", [500.0, 0.0, 0.0])],
-  tools: [tool("tip", [ball(10.0)])],
+  tools: [tool("ball", [ball(10.0)])],
 }
 
 test "only the moves that carry a tool through a volume are rejected" {
@@ -30,8 +30,8 @@ test "only the moves that carry a tool through a volume are rejected" {
   ])
 
   expect verdicts.map(verdict => verdict.is_approved()) == [true, true, false, true, false, true]
-  expect verdicts[2].tools == ["tip"]
-  expect summary(verdicts[2].contacts) == ["tip post 0.450 0.00"]
+  expect verdicts[2].tools == ["ball"]
+  expect summary(verdicts[2].contacts) == ["ball post 0.450 0.00"]
 }
 
 test "a tool that isn't attached is neither listed nor checked" {
@@ -45,7 +45,7 @@ test "a tool that isn't attached is neither listed nor checked" {
   ])
 
   expect verdicts.map(verdict => verdict.tools)
-    == [[], ["mast", "tip"], ["mast"], ["mast"], ["tip"]]
+    == [[], ["mast", "ball"], ["mast"], ["mast"], ["ball"]]
   expect verdicts.all(verdict => verdict.is_approved())
 }
 
@@ -57,11 +57,11 @@ test "each tool is checked against each volume, and contacts come earliest first
       post("aside", [500.0, 400.0, 0.0]),
       post("high", [200.0, 0.0, 340.0]),
     ],
-    tools: [tool("tip", [ball(10.0)]), tool("mast", [ball(10.0, [0.0, 0.0, 300.0])])],
+    tools: [tool("ball", [ball(10.0)]), tool("mast", [ball(10.0, [0.0, 0.0, 300.0])])],
   }
 
   verdicts = check_runbook(cell, [step(0.0, attaches: [0, 1]), step(1000.0)])
-  expect summary(verdicts[1].contacts) == ["mast high 0.170 20.00", "tip far 0.850 0.00"]
+  expect summary(verdicts[1].contacts) == ["mast high 0.170 20.00", "ball far 0.850 0.00"]
 }
 
 test "a part is placed through its tool's mount, and then through the flange" {
@@ -130,7 +130,7 @@ test "every tool follows the path of the tip that guides its step" {
   swing = Step {
     number: "2",
     pose: pose([500.0, -500.0, 0.0], [0.0, 0.0, 90.0]),
-    guide: Guide { tool: 1, tip: solids.vector([500.0, 0.0, 0.0]) },
+    guide: Guide { tool: 1, pivot: solids.vector([500.0, 0.0, 0.0]) },
   }
 
   verdicts = check_runbook(cell, [step(0.0, attaches: [0, 1]), swing, step(0.0)])
@@ -145,8 +145,8 @@ test "a tool that's mounted inside the margin rejects its step, and the move awa
   verdicts = check_runbook(blocked, [step(0.0), step(540.0, attaches: [0]), step(1000.0)])
   expect verdicts.map(verdict => verdict.is_approved()) == [true, false, false]
   expect verdicts[1].contacts.is_empty()
-  expect summary(verdicts[1].mounting_contacts) == ["tip post 0.000 20.00"]
-  expect summary(verdicts[2].contacts) == ["tip post 0.000 20.00"]
+  expect summary(verdicts[1].mounting_contacts) == ["ball post 0.000 20.00"]
+  expect summary(verdicts[2].contacts) == ["ball post 0.000 20.00"]
 }
 
 test "a tool that touches a volume is rejected, however many whole turns its yaw has" {
@@ -209,7 +209,7 @@ test "nor does rounding decide one for a ball that turns about a distant tip" (s
   tools = [tool("arm", [Solid { shape: :sphere(10.0), pose: from_mount }], mount)]
   steps = [
     Step { number: "1", pose: start, attaches: [0] },
-    Step { number: "2", pose: end, guide: Guide { tool: 0, tip: tip.at } },
+    Step { number: "2", pose: end, guide: Guide { tool: 0, pivot: tip.at } },
   ]
 
   for (gap, is_clear) in [(25.0, false), (25.0001, true)] {
