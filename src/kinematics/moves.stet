@@ -5,7 +5,8 @@ import model/cell { ToolId }
 import model/runbook { Step, is_attached, pivot_of }
 import model/solids { Pose, Vector }
 
-// `from` and `to` are the flange's poses, and `pivot` is the point that travels straight.
+// What one step asks of the arm. `from` and `to` are the flange's poses, and `pivot` is the point
+// that travels straight between them.
 pub data Move { from: Pose, to: Pose, pivot: Vector, tools: List<ToolId> }
 
 // Returns the move to each step. The arm starts at the first step's pose, with no tools.

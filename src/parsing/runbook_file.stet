@@ -152,7 +152,7 @@ const words_in_position = 4
 const words_in_pose = 8
 
 // What a step says before its tool changes, and how many words that takes.
-type Movement { pose: Pose, guide: Guide? = none, word_count: Size }
+type Destination { pose: Pose, guide: Guide? = none, word_count: Size }
 
 fn Reader.add_step(edit self, number: Str, words: [Str]) fails Problem {
   claim if succeeds {
@@ -167,10 +167,10 @@ fn Reader.add_step(edit self, number: Str, words: [Str]) fails Problem {
   if @step_numbers.has(number) { fail Problem.repeated_step_number(number) }
   if words.is_empty() { fail Problem.empty_step }
 
-  Movement { pose, guide, word_count } = match words[0] {
-    "at" => Movement { pose: parse_pose(words), word_count: words_in_pose }
+  Destination { pose, guide, word_count } = match words[0] {
+    "at" => Destination { pose: parse_pose(words), word_count: words_in_pose }
     "tip" => @parse_tip_move(words)
-    else => Movement { pose: @flange(), word_count: 0 }
+    else => Destination { pose: @flange(), word_count: 0 }
   }
 
   changes = words[word_count..]
@@ -211,7 +211,7 @@ fn parse_pose(words: [Str]) -> Pose fails Problem {
   solids.pose(parse_triple(x, y, z), parse_triple(roll, pitch, yaw))
 }
 
-fn Reader.parse_tip_move(self, words: [Str]) -> Movement fails Problem {
+fn Reader.parse_tip_move(self, words: [Str]) -> Destination fails Problem {
   claim if succeeds {
     is_tip_move_of(words, @tools, @steps, result.pose, result.guide)
       and result.word_count == tip_move_size(words)
@@ -237,7 +237,7 @@ fn Reader.parse_tip_move(self, words: [Str]) -> Movement fails Problem {
 
   pose = tips.flange_for(tip_from_flange, target)
   if not is_position_in_range(pose.at) { fail Problem.flange_out_of_range }
-  Movement {
+  Destination {
     pose,
     guide: Guide { tool: id, pivot: tip_from_flange.at },
     word_count: 2 + word_count,

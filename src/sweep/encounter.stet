@@ -1,12 +1,12 @@
 // Follows one part of a tool past one keep-out volume.
 //
-// Sampling poses could step over a thin volume. So a span of the motion only counts as clear when a
+// Sampling poses could step over a thin volume. So a span of the path only counts as clear when a
 // bound covers all of it, and a span that the bound can't settle is cut in half.
-import kinematics/motion { Motion }
+import kinematics/move_path { MovePath }
 import model/solids { Solid }
 import ./distance
 
-// Places along a motion are whole ticks, so that spans meet exactly.
+// Places along a path are whole ticks, so that spans meet exactly.
 internal const last_tick = 1 << 40
 internal type Tick = Int where 0 <= it <= last_tick
 
@@ -21,14 +21,14 @@ const clearance_tolerance = 0.001
 const rounding_allowance = 0.000001
 
 // `part` is placed relative to the flange, and `volume` relative to the cell.
-internal data Encounter { motion: Motion, part: Solid, volume: Solid }
+internal data Encounter { path: MovePath, part: Solid, volume: Solid }
 
 internal fn fraction(ticks: Int) -> F64 { F64(ticks) / F64(last_tick) }
 
-fn Encounter.part_at(self, tick: Tick) -> Solid { @part.placed(@motion.pose_at(fraction(tick))) }
+fn Encounter.part_at(self, tick: Tick) -> Solid { @part.placed(@path.pose_at(fraction(tick))) }
 
 fn Encounter.volume_seen_at(self, tick: Tick) -> Solid {
-  @volume.placed(@motion.pose_at(fraction(tick)).inverse())
+  @volume.placed(@path.pose_at(fraction(tick)).inverse())
 }
 
 fn Encounter.clearance_at(self, tick: Tick) -> F64 {
@@ -47,13 +47,13 @@ fn Encounter.clearance_bound(self, from: Tick, to: Tick, enough: F64) -> F64 {
 
 // The part stays within its bulge of the convex hull of where it begins and ends.
 fn Encounter.bound_from_cell(self, from: Tick, to: Tick, enough: F64) -> F64 {
-  slack = @motion.max_bulge(@part, fraction(to - from)) + rounding_allowance
+  slack = @path.max_bulge(@part, fraction(to - from)) + rounding_allowance
   distance.from_hull(@part_at(from), @part_at(to), @volume, enough + slack).at_least - slack
 }
 
 // The same, but the part is held still, and the volume moves around it.
 fn Encounter.bound_from_flange(self, from: Tick, to: Tick, enough: F64) -> F64 {
-  slack = @motion.max_apparent_bulge(@volume, fraction(to - from)) + rounding_allowance
+  slack = @path.max_apparent_bulge(@volume, fraction(to - from)) + rounding_allowance
   (first, last) = (@volume_seen_at(from), @volume_seen_at(to))
   distance.from_hull(first, last, @part, enough + slack).at_least - slack
 }
@@ -113,7 +113,7 @@ fn has_lower_bound(a: Span, b: Span) -> Bool { a.bound < b.bound }
 // How many spans this one can lead to, counting itself, if it's halved down to single ticks.
 spec fn max_spans(span: Span) -> Int { max(2 * (span.to - span.from) - 1, 1) }
 
-// Returns the smallest clearance over the whole motion, which is 0 if the two ever touch. It's a
+// Returns the smallest clearance over the whole path, which is 0 if the two ever touch. It's a
 // branch-and-bound search, which looks at the most promising span first.
 internal fn Encounter.smallest_clearance(self) -> F64 {
   // The answer is the clearance at some pose on the way, and not just a bound.
@@ -135,7 +135,7 @@ internal fn Encounter.smallest_clearance(self) -> F64 {
 
     middle: Tick = (span.from + span.to) / 2
     smallest = min(smallest, @clearance_at(middle))
-    if @motion.max_travel(@part, fraction(middle - span.from)) <= clearance_tolerance { continue }
+    if @path.max_travel(@part, fraction(middle - span.from)) <= clearance_tolerance { continue }
     add_span(edit spans, @subspan(span, span.from, middle, smallest))
     add_span(edit spans, @subspan(span, middle, span.to, smallest))
   }

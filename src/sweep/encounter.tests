@@ -8,7 +8,7 @@ fn block(size: [F64; 3], position: [F64; 3]) -> Solid {
 }
 
 fn moving_to(end: Pose, part: Solid, volume: Solid) -> Encounter {
-  Encounter { motion: motion.between(Pose.identity(), end)[0], part, volume }
+  Encounter { path: move_path.between(Pose.identity(), end)[0], part, volume }
 }
 
 fn Encounter.has_contact_at(self, margin: F64, expected: F64) -> Bool {
@@ -30,7 +30,7 @@ test "a swing is caught where the straight line between its ends is clear" {
   post = ball(10.0, [500.0, 0.0, 0.0])
   start = pose([0.0; 3], [0.0, 0.0, -60.0])
   swing = Encounter {
-    motion: motion.between(start, start.inverse())[0],
+    path: move_path.between(start, start.inverse())[0],
     part: ball(10.0, [500.0, 0.0, 0.0]),
     volume: post,
   }
@@ -68,7 +68,7 @@ test "a shallow approach is followed all the way to the margin" {
   expect drift.has_contact_at(25.0, 0.5)
 }
 
-test "a contact at the very end counts, and so does one without any motion" {
+test "a contact at the very end counts, and so does one without moving" {
   (part, post) = (ball(10.0), ball(10.0, [100.0, 0.0, 0.0]))
   expect moving_to(pose([80.0, 0.0, 0.0]), part, post).has_contact_at(0.0, 1.0)
   expect moving_to(Pose.identity(), part, post).first_contact(81.0) == 0
@@ -76,9 +76,9 @@ test "a contact at the very end counts, and so does one without any motion" {
 }
 
 fn random_encounter(edit rng: random.Rng) -> Encounter {
-  motions = motion.between(plain.random_pose(edit rng, 300.0), plain.random_pose(edit rng, 300.0))
+  paths = move_path.between(plain.random_pose(edit rng, 300.0), plain.random_pose(edit rng, 300.0))
   Encounter {
-    motion: motions[rng.below(motions.size)],
+    path: paths[rng.below(paths.size)],
     part: plain.random_solid(edit rng, 900.0, 200.0),
     volume: plain.random_solid(edit rng, 900.0, 200.0),
   }
@@ -116,15 +116,15 @@ test "a volume that a part touches on its way is never missed" (seed: u32) {
   var rng = random.new(seed)
   (size, reach) = each((1.0, 500.0), (900.0, 500.0), (10.0, 100_000.0))
   (start, end) = (plain.random_pose(edit rng, reach), plain.random_pose(edit rng, reach))
-  motion = motion.between(start, end, plain.random_pose(edit rng, each(0.0, reach)).at)[0]
+  path = move_path.between(start, end, plain.random_pose(edit rng, each(0.0, reach)).at)[0]
   part = plain.random_solid(edit rng, size, reach)
   tick = rng.between(0, last_tick)
-  placed = part.placed(motion.pose_at(fraction(tick)))
+  placed = part.placed(path.pose_at(fraction(tick)))
   var volume = plain.random_solid(edit rng, size, reach)
   volume.pose.at += plain.closest_point(placed, volume.pose.at)
     - plain.closest_point(volume, placed.pose.at)
 
-  touching = Encounter { motion, part, volume }
+  touching = Encounter { path, part, volume }
   expect touching.first_contact(0.0) is some(first) and first <= tick
   expect touching.smallest_clearance() <= 0.002
   for halvings in 0..8 {
@@ -168,7 +168,7 @@ test "no sample is below the smallest clearance, and the nearest one is close to
   }
 
   expect smallest <= sampled + 0.002
-  expect smallest >= sampled - encounter.motion.max_travel(encounter.part, 1.0 / 400.0) - 0.002
+  expect smallest >= sampled - encounter.path.max_travel(encounter.part, 1.0 / 400.0) - 0.002
 }
 
 test "the two searches agree on which margins can be kept" (seed: u32) {
@@ -193,8 +193,8 @@ test "a steady clearance is settled quickly, whichever of the two is round" {
 test "a ball at a still pivot is settled in one span, and so is one that circles it" {
   pivot = [1_000_000.0, 0.0, 0.0]
   end = pose([1_000_000.0, -1_000_000.0, 0.0], [0.0, 0.0, 90.0])
-  motion = motion.between(Pose.identity(), end, solids.vector(pivot))[0]
+  path = move_path.between(Pose.identity(), end, solids.vector(pivot))[0]
   (centered, beside) = (ball(10.0, pivot), ball(10.0, [1_000_000.0, 50.0, 0.0]))
   (part, volume) = each((centered, beside), (beside, centered))
-  expect Encounter { motion, part, volume }.is_span_clear(0, last_tick, 29.999)
+  expect Encounter { path, part, volume }.is_span_clear(0, last_tick, 29.999)
 }

@@ -3,7 +3,7 @@ pub module
 
 part review_rules
 
-import kinematics/motion { Motion }
+import kinematics/move_path { MovePath }
 import kinematics/moves { are_attached_tools }
 import model/cell { Cell, Tool, ToolId, Volume }
 import model/runbook { Step, is_attached, pivot_of }
@@ -57,8 +57,8 @@ pub fn check_runbook(cell: Cell, steps: [Step]) -> List<Verdict> {
       if not verdict.is_approved() { is_blocked_step(cell, steps, done) }
     }
 
-    moving = motion.between(move.from, move.to, move.pivot)
-    mounting = motion.between(move.to, move.to)
+    moving = move_path.between(move.from, move.to, move.pivot)
+    mounting = move_path.between(move.to, move.to)
     verdict = Verdict {
       number: steps[index].number,
       tools: move.tools.map(id => cell.tools[id].name),
@@ -86,14 +86,14 @@ pub fn check_runbook(cell: Cell, steps: [Step]) -> List<Verdict> {
   verdicts
 }
 
-fn find_contacts(cell: Cell, tools: [ToolId], motions: [Motion]) -> List<Contact> {
+fn find_contacts(cell: Cell, tools: [ToolId], paths: [MovePath]) -> List<Contact> {
   claim if result.is_empty() {
     every id, tool in cell.tools {
-      if tools.has(id) { is_tool_clear(cell, tool, motions) }
+      if tools.has(id) { is_tool_clear(cell, tool, paths) }
     }
   }
 
-  claim are_contacts_of(cell, tools, motions, result)
+  claim are_contacts_of(cell, tools, paths, result)
 
   var contacts = List<Contact>()
   spec are_distinct = cell.has_distinct_names() and tools.all_distinct(id => id)
@@ -105,11 +105,11 @@ fn find_contacts(cell: Cell, tools: [ToolId], motions: [Motion]) -> List<Contact
       }
     }
 
-    invariant every contact in contacts { is_contact_among(cell, tools, motions, contact) }
+    invariant every contact in contacts { is_contact_among(cell, tools, paths, contact) }
     invariant every done in tools[..tools_done] {
       every volume in cell.volumes {
         done < cell.tools.size
-          and is_clear_or_listed(cell.tools[done], volume, motions, cell.margin, contacts)
+          and is_clear_or_listed(cell.tools[done], volume, paths, cell.margin, contacts)
       }
     }
 
@@ -124,20 +124,20 @@ fn find_contacts(cell: Cell, tools: [ToolId], motions: [Motion]) -> List<Contact
             and any done in cell.volumes[..volumes_done] { contact.volume == done.name })
       }
 
-      invariant every contact in contacts { is_contact_among(cell, tools, motions, contact) }
+      invariant every contact in contacts { is_contact_among(cell, tools, paths, contact) }
       invariant every done in tools[..tools_done] {
         every other in cell.volumes {
           done < cell.tools.size
-            and is_clear_or_listed(cell.tools[done], other, motions, cell.margin, contacts)
+            and is_clear_or_listed(cell.tools[done], other, paths, cell.margin, contacts)
         }
       }
 
       invariant every done in cell.volumes[..volumes_done] {
         id < cell.tools.size
-          and is_clear_or_listed(cell.tools[id], done, motions, cell.margin, contacts)
+          and is_clear_or_listed(cell.tools[id], done, paths, cell.margin, contacts)
       }
 
-      if find_contact(cell.tools[id], volume, motions, cell.margin) is some(contact) {
+      if find_contact(cell.tools[id], volume, paths, cell.margin) is some(contact) {
         contacts.push(contact)
       }
     }
@@ -148,49 +148,49 @@ fn find_contacts(cell: Cell, tools: [ToolId], motions: [Motion]) -> List<Contact
 }
 
 // Gives the earliest contact and the smallest clearance, which may come from different parts.
-fn find_contact(tool: Tool, volume: Volume, motions: [Motion], margin: F64) -> Contact? {
-  claim if result is none { is_clear_of(tool, volume, motions, margin) }
-  claim if result is some(contact) { is_contact_of(contact, tool, volume, motions, margin) }
+fn find_contact(tool: Tool, volume: Volume, paths: [MovePath], margin: F64) -> Contact? {
+  claim if result is none { is_clear_of(tool, volume, paths, margin) }
+  claim if result is some(contact) { is_contact_of(contact, tool, volume, paths, margin) }
 
   var earliest: Tick? = none, clearance = F64.infinity()
-  for motions_done, motion in motions {
-    invariant every done in motions[..motions_done] {
+  for paths_done, path in paths {
+    invariant every done in paths[..paths_done] {
       every part in tool.parts {
         is_covered(meeting_of(done, tool, part, volume), margin, earliest, clearance)
       }
     }
 
     invariant if earliest is some(tick) {
-      is_some_part_blocked(tool, volume, motions, margin, tick)
-        and is_some_parts_clearance(tool, volume, motions, clearance)
+      is_some_part_blocked(tool, volume, paths, margin, tick)
+        and is_some_parts_clearance(tool, volume, paths, clearance)
     } else {
       clearance == F64.infinity()
     }
 
     for parts_done, part in tool.parts {
-      invariant every done in motions[..motions_done] {
+      invariant every done in paths[..paths_done] {
         every other in tool.parts {
           is_covered(meeting_of(done, tool, other, volume), margin, earliest, clearance)
         }
       }
 
       invariant every done in tool.parts[..parts_done] {
-        is_covered(meeting_of(motion, tool, done, volume), margin, earliest, clearance)
+        is_covered(meeting_of(path, tool, done, volume), margin, earliest, clearance)
       }
 
       invariant if earliest is some(tick) {
-        is_some_part_blocked(tool, volume, motions, margin, tick)
-          and is_some_parts_clearance(tool, volume, motions, clearance)
+        is_some_part_blocked(tool, volume, paths, margin, tick)
+          and is_some_parts_clearance(tool, volume, paths, clearance)
       } else {
         clearance == F64.infinity()
       }
 
-      meeting = Encounter { motion, part: part.placed(tool.mount), volume: volume.solid }
+      meeting = Encounter { path, part: part.placed(tool.mount), volume: volume.solid }
       tick = meeting.first_contact(margin) else continue
       smallest = meeting.smallest_clearance()
-      prove identical(meeting, meeting_of(motion, tool, part, volume))
-      prove is_some_part_blocked(tool, volume, motions, margin, tick)
-      prove is_some_parts_clearance(tool, volume, motions, smallest)
+      prove identical(meeting, meeting_of(path, tool, part, volume))
+      prove is_some_part_blocked(tool, volume, paths, margin, tick)
+      prove is_some_parts_clearance(tool, volume, paths, smallest)
       prove identical(min(clearance, smallest), smallest)
         or (earliest is not none and identical(min(clearance, smallest), clearance))
       earliest = min(tick, earliest else last_tick)

@@ -2,34 +2,34 @@
 part of review
 
 // Each way that the arm might get to the step at `index`, from where the step before left it.
-spec fn motions_to(steps: [Step], index: Int) -> List<Motion> {
+spec fn paths_to(steps: [Step], index: Int) -> List<MovePath> {
   step = steps.get(index) else return []
-  motion.between(steps[max(index - 1, 0)].pose, step.pose, pivot_of(step))
+  move_path.between(steps[max(index - 1, 0)].pose, step.pose, pivot_of(step))
 }
 
-spec fn standing_at(step: Step) -> List<Motion> { motion.between(step.pose, step.pose) }
+spec fn standing_at(step: Step) -> List<MovePath> { move_path.between(step.pose, step.pose) }
 
 // Whether each tool that's attached on the move to the step at `index` is clear of each volume, and
 // so is each tool that's mounted there.
 spec fn is_safe_step(cell: Cell, steps: [Step], index: Int) -> Bool {
   0 <= index < steps.size and every id, tool in cell.tools {
-    (if is_attached(steps, index, id) { is_tool_clear(cell, tool, motions_to(steps, index)) })
+    (if is_attached(steps, index, id) { is_tool_clear(cell, tool, paths_to(steps, index)) })
       and (if steps[index].attaches.has(id) {
         is_tool_clear(cell, tool, standing_at(steps[index]))
       })
   }
 }
 
-spec fn is_tool_clear(cell: Cell, tool: Tool, motions: [Motion]) -> Bool {
-  every volume in cell.volumes { is_clear_of(tool, volume, motions, cell.margin) }
+spec fn is_tool_clear(cell: Cell, tool: Tool, paths: [MovePath]) -> Bool {
+  every volume in cell.volumes { is_clear_of(tool, volume, paths, cell.margin) }
 }
 
-// Whether each part of the tool is cleared for every tick of each motion.
-spec fn is_clear_of(tool: Tool, volume: Volume, motions: [Motion], margin: F64) -> Bool {
-  every motion in motions {
+// Whether each part of the tool is cleared for every tick of each path.
+spec fn is_clear_of(tool: Tool, volume: Volume, paths: [MovePath], margin: F64) -> Bool {
+  every path in paths {
     every part in tool.parts {
       every tick in 0..last_tick {
-        Encounter { motion, part: part.placed(tool.mount), volume: volume.solid }.is_cleared(
+        Encounter { path, part: part.placed(tool.mount), volume: volume.solid }.is_cleared(
           tick, margin,
         )
       }
@@ -38,7 +38,7 @@ spec fn is_clear_of(tool: Tool, volume: Volume, motions: [Motion], margin: F64) 
 }
 
 // Whether `verdict` names the attached tools and the one that guides, has their contacts and those
-// of the mounted ones, and says whether any was checked on two motions.
+// of the mounted ones, and says whether any was checked on two paths.
 spec fn is_verdict_on(cell: Cell, steps: [Step], index: Int, verdict: Verdict) -> Bool {
   opaque
 
@@ -48,8 +48,8 @@ spec fn is_verdict_on(cell: Cell, steps: [Step], index: Int, verdict: Verdict) -
     and any tools: List<ToolId> {
       are_attached_tools(steps, index, tools)
         and are_names_of(cell, tools, verdict.tools)
-        and verdict.is_checked_both_ways == (tools.size > 0 and motions_to(steps, index).size == 2)
-        and are_contacts_of(cell, tools, motions_to(steps, index), verdict.contacts)
+        and verdict.is_checked_both_ways == (tools.size > 0 and paths_to(steps, index).size == 2)
+        and are_contacts_of(cell, tools, paths_to(steps, index), verdict.contacts)
     }
 }
 
@@ -68,16 +68,14 @@ spec fn is_blocked_step(cell: Cell, steps: [Step], index: Int) -> Bool {
   opaque
 
   0 <= index < steps.size and any id, tool in cell.tools {
-    (is_attached(steps, index, id) and is_tool_blocked(cell, tool, motions_to(steps, index)))
+    (is_attached(steps, index, id) and is_tool_blocked(cell, tool, paths_to(steps, index)))
       or (steps[index].attaches.has(id) and is_tool_blocked(cell, tool, standing_at(steps[index])))
   }
 }
 
-spec fn is_tool_blocked(cell: Cell, tool: Tool, motions: [Motion]) -> Bool {
+spec fn is_tool_blocked(cell: Cell, tool: Tool, paths: [MovePath]) -> Bool {
   any volume in cell.volumes {
-    any tick: Tick {
-      is_some_part_blocked(tool, volume, motions, cell.margin, tick)
-    }
+    any tick: Tick { is_some_part_blocked(tool, volume, paths, cell.margin, tick) }
   }
 }
 
@@ -85,16 +83,16 @@ spec fn is_tool_blocked(cell: Cell, tool: Tool, motions: [Motion]) -> Bool {
 spec fn are_contacts_of(
   cell: Cell,
   tools: [ToolId],
-  motions: [Motion],
+  paths: [MovePath],
   contacts: [Contact],
 ) -> Bool {
   opaque
 
-  (every contact in contacts { is_contact_among(cell, tools, motions, contact) })
+  (every contact in contacts { is_contact_among(cell, tools, paths, contact) })
     and (every id, tool in cell.tools {
       if tools.has(id) {
         every volume in cell.volumes {
-          is_clear_or_listed(tool, volume, motions, cell.margin, contacts)
+          is_clear_or_listed(tool, volume, paths, cell.margin, contacts)
         }
       }
     })
@@ -110,44 +108,44 @@ spec fn has_distinct_pairs(contacts: [Contact]) -> Bool {
   contacts.all_distinct(contact => (contact.tool, contact.volume))
 }
 
-spec fn is_contact_among(cell: Cell, tools: [ToolId], motions: [Motion], contact: Contact) -> Bool {
+spec fn is_contact_among(cell: Cell, tools: [ToolId], paths: [MovePath], contact: Contact) -> Bool {
   opaque
 
   any id, tool in cell.tools {
     tools.has(id)
-      and any volume in cell.volumes { is_contact_of(contact, tool, volume, motions, cell.margin) }
+      and any volume in cell.volumes { is_contact_of(contact, tool, volume, paths, cell.margin) }
   }
 }
 
 spec fn is_clear_or_listed(
   tool: Tool,
   volume: Volume,
-  motions: [Motion],
+  paths: [MovePath],
   margin: F64,
   contacts: [Contact],
 ) -> Bool {
-  is_clear_of(tool, volume, motions, margin)
-    or any contact in contacts { is_contact_of(contact, tool, volume, motions, margin) }
+  is_clear_of(tool, volume, paths, margin)
+    or any contact in contacts { is_contact_of(contact, tool, volume, paths, margin) }
 }
 
 // Whether `contact` names the two, and has the earliest start and the least clearance of any part
-// of the tool, on any of the motions.
+// of the tool, on any of the paths.
 spec fn is_contact_of(
   contact: Contact,
   tool: Tool,
   volume: Volume,
-  motions: [Motion],
+  paths: [MovePath],
   margin: F64,
 ) -> Bool {
   opaque
 
   contact.tool == tool.name and contact.volume == volume.name and any first: Tick {
     identical(contact.begins, encounter.fraction(first))
-      and is_some_part_blocked(tool, volume, motions, margin, first)
-      and is_some_parts_clearance(tool, volume, motions, contact.clearance)
-      and every motion in motions {
+      and is_some_part_blocked(tool, volume, paths, margin, first)
+      and is_some_parts_clearance(tool, volume, paths, contact.clearance)
+      and every path in paths {
         every part in tool.parts {
-          is_covered(meeting_of(motion, tool, part, volume), margin, first, contact.clearance)
+          is_covered(meeting_of(path, tool, part, volume), margin, first, contact.clearance)
         }
       }
   }
@@ -156,13 +154,13 @@ spec fn is_contact_of(
 spec fn is_some_part_blocked(
   tool: Tool,
   volume: Volume,
-  motions: [Motion],
+  paths: [MovePath],
   margin: F64,
   tick: Tick,
 ) -> Bool {
-  any motion in motions {
+  any path in paths {
     any part in tool.parts {
-      meeting_of(motion, tool, part, volume).is_blocked(tick, margin)
+      meeting_of(path, tool, part, volume).is_blocked(tick, margin)
     }
   }
 }
@@ -170,12 +168,12 @@ spec fn is_some_part_blocked(
 spec fn is_some_parts_clearance(
   tool: Tool,
   volume: Volume,
-  motions: [Motion],
+  paths: [MovePath],
   clearance: F64,
 ) -> Bool {
-  any motion in motions {
+  any path in paths {
     any part in tool.parts {
-      identical(meeting_of(motion, tool, part, volume).smallest_clearance(), clearance)
+      identical(meeting_of(path, tool, part, volume).smallest_clearance(), clearance)
     }
   }
 }
@@ -187,6 +185,6 @@ spec fn is_covered(meeting: Encounter, margin: F64, first: Tick?, least: F64) ->
       or not (meeting.smallest_clearance() < least))
 }
 
-spec fn meeting_of(motion: Motion, tool: Tool, part: Solid, volume: Volume) -> Encounter {
-  Encounter { motion, part: part.placed(tool.mount), volume: volume.solid }
+spec fn meeting_of(path: MovePath, tool: Tool, part: Solid, volume: Volume) -> Encounter {
+  Encounter { path, part: part.placed(tool.mount), volume: volume.solid }
 }

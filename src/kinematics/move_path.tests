@@ -7,9 +7,9 @@ import model/solids { pose }
 fn yawed(degrees: F64) -> Pose { pose([0.0; 3], [0.0, 0.0, degrees]) }
 
 test "position and orientation change at an even rate" {
-  motions = between(yawed(0.0), pose([100.0, 0.0, 40.0], [0.0, 0.0, 120.0]))
-  expect motions.size == 1
-  expect is_same_pose(motions[0].pose_at(0.25), pose([25.0, 0.0, 10.0], [0.0, 0.0, 30.0]))
+  paths = between(yawed(0.0), pose([100.0, 0.0, 40.0], [0.0, 0.0, 120.0]))
+  expect paths.size == 1
+  expect is_same_pose(paths[0].pose_at(0.25), pose([25.0, 0.0, 10.0], [0.0, 0.0, 30.0]))
 }
 
 test "a turn goes the shorter way around" {
@@ -19,9 +19,9 @@ test "a turn goes the shorter way around" {
 }
 
 test "a half turn may go either way" {
-  motions = between(yawed(0.0), yawed(each(180.0, -180.0)))
-  expect motions.any(motion => is_same_pose(motion.pose_at(0.5), yawed(90.0)))
-  expect motions.any(motion => is_same_pose(motion.pose_at(0.5), yawed(-90.0)))
+  paths = between(yawed(0.0), yawed(each(180.0, -180.0)))
+  expect paths.any(path => is_same_pose(path.pose_at(0.5), yawed(90.0)))
+  expect paths.any(path => is_same_pose(path.pose_at(0.5), yawed(-90.0)))
   expect between(yawed(0.0), yawed(179.995)).size == 2
   expect between(yawed(0.0), yawed(179.98)).size == 1
   expect between(yawed(0.0), yawed(each(179.9901, 180.0099))).size == 2
@@ -38,25 +38,25 @@ test "179.99 degrees is a half turn about any axis, and 179.9899 isn't" (seed: u
   }
 }
 
-test "a motion joins its two poses, as spherical interpolation does" (seed: u32) {
+test "a path joins its two poses, as spherical interpolation does" (seed: u32) {
   var rng = random.new(seed)
   (start, end) = (plain.random_pose(edit rng, 900.0), plain.random_pose(edit rng, 900.0))
-  motions = between(start, end)
-  for motion in motions {
-    expect is_same_pose(motion.pose_at(0.0), start) and is_same_pose(motion.pose_at(1.0), end)
+  paths = between(start, end)
+  for path in paths {
+    expect is_same_pose(path.pose_at(0.0), start) and is_same_pose(path.pose_at(1.0), end)
   }
 
   fraction = rng.float()
   blended = Pose { turn: start.turn.slerp(end.turn, fraction), at: start.at.mix(end.at, fraction) }
-  expect motions.any(motion => is_same_pose(motion.pose_at(fraction), blended))
+  expect paths.any(path => is_same_pose(path.pose_at(fraction), blended))
 }
 
 test "the flange swings around a pivot that stands still" {
   pivot = vec3(650.0, 0.0, 0.0)
-  motions = between(yawed(0.0), pose([650.0, -650.0, 0.0], [0.0, 0.0, 90.0]), pivot)
+  paths = between(yawed(0.0), pose([650.0, -650.0, 0.0], [0.0, 0.0, 90.0]), pivot)
   side = 650.0 / F64(2).sqrt()
-  expect motions.size == 1
-  expect is_same_pose(motions[0].pose_at(0.5), pose([650.0 - side, -side, 0.0], [0.0, 0.0, 45.0]))
+  expect paths.size == 1
+  expect is_same_pose(paths[0].pose_at(0.5), pose([650.0 - side, -side, 0.0], [0.0, 0.0, 45.0]))
 }
 
 test "a pivot stays on its line, whichever way around the flange turns" (seed: u32) {
@@ -65,12 +65,12 @@ test "a pivot stays on its line, whichever way around the flange turns" (seed: u
   pivot = plain.random_pose(edit rng, 900.0).at
   fraction = rng.float()
   on_line = start.transform_point(pivot).mix(end.transform_point(pivot), fraction)
-  (motions, unguided) = (between(start, end, pivot), between(start, end))
-  expect motions.size == unguided.size
-  for index, motion in motions {
-    expect is_same_pose(motion.pose_at(0.0), start) and is_same_pose(motion.pose_at(1.0), end)
-    expect (motion.pose_at(fraction).transform_point(pivot) - on_line).length() < 1e-9
-    expect motion.pose_at(fraction).turn == unguided[index].pose_at(fraction).turn
+  (paths, unguided) = (between(start, end, pivot), between(start, end))
+  expect paths.size == unguided.size
+  for index, path in paths {
+    expect is_same_pose(path.pose_at(0.0), start) and is_same_pose(path.pose_at(1.0), end)
+    expect (path.pose_at(fraction).transform_point(pivot) - on_line).length() < 1e-9
+    expect path.pose_at(fraction).turn == unguided[index].pose_at(fraction).turn
   }
 }
 
@@ -81,13 +81,13 @@ test "no point of a part bulges or travels more than its bound" (seed: u32) {
   from = rng.float()
   share = (1.0 - from) * rng.float()
   (start, end) = (plain.random_pose(edit rng, 900.0), plain.random_pose(edit rng, 900.0))
-  for motion in between(start, end, plain.random_pose(edit rng, each(0.0, 900.0)).at) {
-    first = motion.pose_at(from).transform_point(point)
-    last = motion.pose_at(from + share).transform_point(point)
+  for path in between(start, end, plain.random_pose(edit rng, each(0.0, 900.0)).at) {
+    first = path.pose_at(from).transform_point(point)
+    last = path.pose_at(from + share).transform_point(point)
     for along in [0.1, 0.5, 0.8, 1.0] {
-      actual = motion.pose_at(from + share * along).transform_point(point)
-      expect (actual - first.mix(last, along)).length() <= motion.max_bulge(part, share) + 1e-9
-      expect (actual - first).length() <= motion.max_travel(part, share) + 1e-9
+      actual = path.pose_at(from + share * along).transform_point(point)
+      expect (actual - first.mix(last, along)).length() <= path.max_bulge(part, share) + 1e-9
+      expect (actual - first).length() <= path.max_travel(part, share) + 1e-9
     }
   }
 }
@@ -99,13 +99,13 @@ test "no point of a fixed solid seems to bulge more than its bound" (seed: u32) 
   from = rng.float()
   share = (1.0 - from) * rng.float()
   (start, end) = (plain.random_pose(edit rng, 900.0), plain.random_pose(edit rng, 900.0))
-  for motion in between(start, end, plain.random_pose(edit rng, each(0.0, 900.0)).at) {
-    first = motion.pose_at(from).inverse().transform_point(point)
-    last = motion.pose_at(from + share).inverse().transform_point(point)
+  for path in between(start, end, plain.random_pose(edit rng, each(0.0, 900.0)).at) {
+    first = path.pose_at(from).inverse().transform_point(point)
+    last = path.pose_at(from + share).inverse().transform_point(point)
     for along in [0.1, 0.5, 0.8] {
-      seen = motion.pose_at(from + share * along).inverse().transform_point(point)
+      seen = path.pose_at(from + share * along).inverse().transform_point(point)
       expect (seen - first.mix(last, along)).length()
-        <= motion.max_apparent_bulge(solid, share) + 1e-9
+        <= path.max_apparent_bulge(solid, share) + 1e-9
     }
   }
 }
