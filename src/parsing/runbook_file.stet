@@ -32,7 +32,8 @@ pub fn parse(source: Str, tools: [Tool]) -> List<Step> fails Error {
   // No step is guided by a tool that isn't there, or to a place beyond the sweep's precision.
   claim if succeeds { are_guides_usable(result) }
 
-  // A lone CR ends a line too, or a comment could hide the step after it.
+  // A lone CR ends a line too, or a comment could hide the step after it. `lines` drops a
+  // byte-order mark as well, so a file may begin with two.
   text = source.trim_prefix("\u{feff}").replace("\r\n", "\n").replace("\r", "\n")
   lines = text.lines()
   prove lines == lines_of(source)

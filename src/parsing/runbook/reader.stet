@@ -30,42 +30,46 @@ fn Reader.add_step(edit self, number: Str, words: [Str]) fails Problem {
 
   claim if succeeds and (old self).has_usable_guides() { @has_usable_guides() }
 
-  if not is_step_number(number) { fail Problem.bad_step_number(number) }
-  if @step_numbers.has(number) { fail Problem.repeated_step_number(number) }
+  @check_number(number)
   if words.is_empty() { fail Problem.empty_step }
-
-  Destination { pose, guide, word_count } = match words[0] {
-    "at" => Destination { pose: parse_pose(words), word_count: words_in_pose }
-    "tip" => @parse_tip_move(words)
-    else => Destination { pose: @flange(), word_count: 0 }
-  }
-
-  changes = words[word_count..]
+  Destination { pose, guide, rest } = @parse_destination(words)
   var step = Step { number, pose, guide }
-  var at = 0
-  while at < changes.size {
-    invariant at <= changes.size and are_changes_of(changes[..at], @tools, step)
-    invariant step.number == number and identical((step.pose, step.guide), (pose, guide))
-    invariant step.attaches.all_distinct(id => id)
-    invariant every id: ToolId {
-      if @attached.has(id) {
-        step.attaches.has(id) or ((old @attached).has(id) and not step.detaches.has(id))
-      }
-    }
-
-    @change_tool(edit step, changes[at], changes.get(at + 1))
-    at += 2
-  }
+  @change_tools(edit step, rest)
 
   prove if (old self).has_usable_guides() { is_guide_usable(@steps, step) }
   @step_numbers.add(number)
   @steps.push(step)
 }
 
+fn Reader.check_number(self, number: Str) fails Problem {
+  if not is_step_number(number) { fail Problem.bad_step_number(number) }
+  if @step_numbers.has(number) { fail Problem.repeated_step_number(number) }
+}
+
 // Step numbers are labels such as 7, 010, 4.2 or 12a.
 fn is_step_number(word: Str) -> Bool {
   word.get(0) is some('0'..='9')
     and word.bytes.all(byte => byte.is_digit() or byte.is_letter() or byte == '.')
+}
+
+// `words` come in pairs, such as `attach probe`.
+fn Reader.change_tools(edit self, edit step: Step, words: [Str]) fails Problem {
+  proved require step.attaches.is_empty() and step.detaches.is_empty()
+  claim if succeeds {
+    are_changes_of(words, @tools, step) and step.attaches.all_distinct(id => id)
+  }
+
+  claim if succeeds { follows_changes(old @attached, step, @attached) }
+
+  var at = 0
+  while at < words.size {
+    invariant at <= words.size and are_changes_of(words[..at], @tools, step)
+    invariant step.attaches.all_distinct(id => id)
+    invariant follows_changes(old @attached, step, @attached)
+
+    @change_tool(edit step, words[at], words.get(at + 1))
+    at += 2
+  }
 }
 
 fn Reader.change_tool(edit self, edit step: Step, verb: Str, operand: Str?) fails Problem {

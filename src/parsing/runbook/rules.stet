@@ -1,6 +1,8 @@
 // What a runbook means, for the claims on `parse`. None of this is built into the program.
 part of runbook_file
 
+// A byte-order mark comes off twice because it does in `parse`: once by name, and once more inside
+// `Str.lines`. So a file that begins with two is accepted.
 spec fn lines_of(source: [u8]) -> List<List<u8>> {
   lines = unmarked(source).replace("\r\n", "\n").replace("\r", "\n")
   unmarked(lines).line_list()
@@ -95,6 +97,8 @@ spec fn triple_of(a: [u8], b: [u8], c: [u8]) -> [F64; 3]? {
   [try number_of(a), try number_of(b), try number_of(c)]
 }
 
+// A proof's lists have no size limit, but `to_float` is ordinary code, and may only be given one
+// that a program could hold. No real word is too long.
 spec fn number_of(word: [u8]) -> F64? {
   if word.size <= Size.max_items() { word.to_float() } else { none }
 }
@@ -132,6 +136,16 @@ spec fn is_guide_usable(earlier: [Step], step: Step) -> Bool {
       and step.pose.at.x.abs() <= 1_000_000.000001
       and step.pose.at.y.abs() <= 1_000_000.000001
       and step.pose.at.z.abs() <= 1_000_000.000001
+  }
+}
+
+// Whether each tool in `after` is one that the step attaches, or was in `before` and isn't
+// detached.
+spec fn follows_changes(before: Set<ToolId>, step: Step, after: Set<ToolId>) -> Bool {
+  every id: ToolId {
+    if after.has(id) {
+      step.attaches.has(id) or (before.has(id) and not step.detaches.has(id))
+    }
   }
 }
 
