@@ -35,6 +35,9 @@ pub fn between(start: Pose, end: Pose, pivot: Vector = Vector.zero()) -> List<Mo
   [shorter, MovePath { ..shorter, turn: turn * ((angle - tau) / angle) }]
 }
 
+// Returns the path of a flange that stays where it is, in the form that `between` gives.
+pub fn standing_still(pose: Pose) -> List<MovePath> { between(pose, pose) }
+
 // Returns the flange's pose. `fraction` goes from 0 at the start of the path to 1 at its end.
 pub fn MovePath.pose_at(self, fraction: F64) -> Pose {
   turn = space.Quat.from_rotation_vector(@turn * fraction).times(@start_turn)

@@ -1,10 +1,10 @@
 // Approves or rejects each step of a runbook.
 pub module
 
-part review_rules
+part review_rules, review_proofs
 
 import kinematics/move_path { MovePath }
-import kinematics/moves { are_attached_tools }
+import kinematics/moves { Move, are_attached_tools, is_move_to }
 import model/cell { Cell, Tool, ToolId, Volume }
 import model/runbook { Step, is_attached, pivot_of }
 import model/solids { Solid }
@@ -29,6 +29,8 @@ pub fn check_runbook(cell: Cell, steps: [Step]) -> List<Verdict> {
   // Each step has one verdict, in order and with its own number.
   claim result.size == steps.size
   claim every index, step in steps { result[index].number == step.number }
+
+  // An approved step is safe.
   claim every index, verdict in result {
     if verdict.is_approved() { is_safe_step(cell, steps, index) }
   }
@@ -47,104 +49,48 @@ pub fn check_runbook(cell: Cell, steps: [Step]) -> List<Verdict> {
   var verdicts = List<Verdict>()
   for index, move in moves.plan(steps) {
     invariant verdicts.size == index
-    invariant every done, verdict in verdicts {
-      verdict.number == steps[done].number
-        and if verdict.is_approved() { is_safe_step(cell, steps, done) }
-    }
-
     invariant every done, verdict in verdicts { is_verdict_on(cell, steps, done, verdict) }
-    invariant every done, verdict in verdicts {
-      if not verdict.is_approved() { is_blocked_step(cell, steps, done) }
-    }
 
-    moving = move_path.between(move.from, move.to, move.pivot)
-    mounting = move_path.between(move.to, move.to)
-    verdict = Verdict {
-      number: steps[index].number,
-      tools: move.tools.map(id => cell.tools[id].name),
-      guide: steps[index].guide.map(guide => cell.tools[guide.tool].name),
-      is_checked_both_ways: moving.size > 1 and not move.tools.is_empty(),
-      contacts: find_contacts(cell, move.tools, moving),
-      mounting_contacts: find_contacts(cell, steps[index].attaches, mounting),
-    }
-
-    prove are_attached_tools(steps, index, move.tools)
-    prove are_names_of(cell, move.tools, verdict.tools)
-    prove is_verdict_on(cell, steps, index, verdict)
-    prove if verdict.contacts.size > 0 {
-      is_contact_among(cell, move.tools, moving, verdict.contacts[0])
-    }
-
-    prove if verdict.mounting_contacts.size > 0 {
-      is_contact_among(cell, steps[index].attaches, mounting, verdict.mounting_contacts[0])
-    }
-
-    prove if not verdict.is_approved() { is_blocked_step(cell, steps, index) }
-    verdicts.push(verdict)
+    verdicts.push(check_step(cell, steps, index, move))
   }
 
   verdicts
 }
 
-fn find_contacts(cell: Cell, tools: [ToolId], paths: [MovePath]) -> List<Contact> {
-  claim if result.is_empty() {
-    every id, tool in cell.tools {
-      if tools.has(id) { is_tool_clear(cell, tool, paths) }
-    }
-  }
+fn check_step(cell: Cell, steps: [Step], index: Int, move: Move) -> Verdict {
+  proved require is_move_to(steps, index, move)
+  claim is_verdict_on(cell, steps, index, result)
 
+  step = steps[index]
+  paths = move_path.between(move.from, move.to, move.pivot)
+  Verdict {
+    number: step.number,
+    tools: move.tools.map(id => cell.tools[id].name),
+    guide: step.guide.map(guide => cell.tools[guide.tool].name),
+    is_checked_both_ways: paths.size > 1 and not move.tools.is_empty(),
+    contacts: find_contacts(cell, move.tools, paths),
+    mounting_contacts: find_contacts(cell, step.attaches, move_path.standing_still(move.to)),
+  }
+}
+
+fn find_contacts(cell: Cell, tools: [ToolId], paths: [MovePath]) -> List<Contact> {
   claim are_contacts_of(cell, tools, paths, result)
 
   var contacts = List<Contact>()
-  spec are_distinct = cell.has_distinct_names() and tools.all_distinct(id => id)
-  for tools_done, id in tools {
-    invariant if are_distinct { has_distinct_pairs(contacts) }
-    invariant every contact in contacts {
-      any done in tools[..tools_done] {
-        done < cell.tools.size and contact.tool == cell.tools[done].name
-      }
-    }
+  for index, id in tools {
+    invariant are_unsorted_contacts_of(cell, tools[..index], paths, contacts)
 
-    invariant every contact in contacts { is_contact_among(cell, tools, paths, contact) }
-    invariant every done in tools[..tools_done] {
-      every volume in cell.volumes {
-        done < cell.tools.size
-          and is_clear_or_listed(cell.tools[done], volume, paths, cell.margin, contacts)
-      }
-    }
-
-    for volumes_done, volume in cell.volumes {
-      invariant if are_distinct { has_distinct_pairs(contacts) }
-      invariant every contact in contacts {
-        (any done in tools[..tools_done] {
-          done < cell.tools.size and contact.tool == cell.tools[done].name
-        })
-          or (id < cell.tools.size
-            and contact.tool == cell.tools[id].name
-            and any done in cell.volumes[..volumes_done] { contact.volume == done.name })
-      }
-
-      invariant every contact in contacts { is_contact_among(cell, tools, paths, contact) }
-      invariant every done in tools[..tools_done] {
-        every other in cell.volumes {
-          done < cell.tools.size
-            and is_clear_or_listed(cell.tools[done], other, paths, cell.margin, contacts)
-        }
-      }
-
-      invariant every done in cell.volumes[..volumes_done] {
-        id < cell.tools.size
-          and is_clear_or_listed(cell.tools[id], done, paths, cell.margin, contacts)
-      }
-
-      if find_contact(cell.tools[id], volume, paths, cell.margin) is some(contact) {
-        contacts.push(contact)
-      }
-    }
+    contacts += find_tool_contacts(cell, cell.tools[id], paths)
   }
 
   contacts.sort_by(contact => contact.begins)
   contacts
+}
+
+fn find_tool_contacts(cell: Cell, tool: Tool, paths: [MovePath]) -> List<Contact> {
+  claim are_tool_contacts(cell, tool, paths, result)
+
+  cell.volumes.filter_map(volume => find_contact(tool, volume, paths, cell.margin))
 }
 
 // Gives the earliest contact and the smallest clearance, which may come from different parts.
@@ -154,35 +100,14 @@ fn find_contact(tool: Tool, volume: Volume, paths: [MovePath], margin: F64) -> C
 
   var earliest: Tick? = none, clearance = F64.infinity()
   for paths_done, path in paths {
-    invariant every done in paths[..paths_done] {
-      every part in tool.parts {
-        is_covered(meeting_of(done, tool, part, volume), margin, earliest, clearance)
-      }
-    }
-
-    invariant if earliest is some(tick) {
-      is_some_part_blocked(tool, volume, paths, margin, tick)
-        and is_some_parts_clearance(tool, volume, paths, clearance)
-    } else {
-      clearance == F64.infinity()
-    }
+    invariant are_paths_covered(tool, volume, paths[..paths_done], margin, earliest, clearance)
+    invariant are_from_parts(tool, volume, paths, margin, earliest, clearance)
 
     for parts_done, part in tool.parts {
-      invariant every done in paths[..paths_done] {
-        every other in tool.parts {
-          is_covered(meeting_of(done, tool, other, volume), margin, earliest, clearance)
-        }
-      }
-
+      invariant are_paths_covered(tool, volume, paths[..paths_done], margin, earliest, clearance)
+      invariant are_from_parts(tool, volume, paths, margin, earliest, clearance)
       invariant every done in tool.parts[..parts_done] {
         is_covered(meeting_of(path, tool, done, volume), margin, earliest, clearance)
-      }
-
-      invariant if earliest is some(tick) {
-        is_some_part_blocked(tool, volume, paths, margin, tick)
-          and is_some_parts_clearance(tool, volume, paths, clearance)
-      } else {
-        clearance == F64.infinity()
       }
 
       meeting = Encounter { path, part: part.placed(tool.mount), volume: volume.solid }

@@ -29,21 +29,25 @@ spec fn is_clear_of(tool: Tool, volume: Volume, paths: [MovePath], margin: F64) 
   every path in paths {
     every part in tool.parts {
       every tick in 0..last_tick {
-        Encounter { path, part: part.placed(tool.mount), volume: volume.solid }.is_cleared(
-          tick, margin,
-        )
+        meeting_of(path, tool, part, volume).is_cleared(tick, margin)
       }
     }
   }
 }
 
-// Whether `verdict` names the attached tools and the one that guides, has their contacts and those
-// of the mounted ones, and says whether any was checked on two paths.
+// Whether `verdict` has the step's number, names the attached tools and the one that guides, has
+// their contacts and those of the mounted ones, and says whether any was checked on two paths.
 spec fn is_verdict_on(cell: Cell, steps: [Step], index: Int, verdict: Verdict) -> Bool {
   opaque
 
   if index < 0 or index >= steps.size { return false }
-  are_contacts_of(cell, steps[index].attaches, standing_at(steps[index]), verdict.mounting_contacts)
+  verdict.number == steps[index].number
+    and are_contacts_of(
+      cell,
+      steps[index].attaches,
+      standing_at(steps[index]),
+      verdict.mounting_contacts,
+    )
     and is_name_of_guide(cell, steps[index], verdict.guide)
     and any tools: List<ToolId> {
       are_attached_tools(steps, index, tools)
@@ -88,6 +92,18 @@ spec fn are_contacts_of(
 ) -> Bool {
   opaque
 
+  are_unsorted_contacts_of(cell, tools, paths, contacts) and every index in 1..contacts.size {
+    not (contacts[index].begins < contacts[index - 1].begins)
+  }
+}
+
+// The same, but in any order.
+spec fn are_unsorted_contacts_of(
+  cell: Cell,
+  tools: [ToolId],
+  paths: [MovePath],
+  contacts: [Contact],
+) -> Bool {
   (every contact in contacts { is_contact_among(cell, tools, paths, contact) })
     and (every id, tool in cell.tools {
       if tools.has(id) {
@@ -96,9 +112,6 @@ spec fn are_contacts_of(
         }
       }
     })
-    and every index in 1..contacts.size {
-      not (contacts[index].begins < contacts[index - 1].begins)
-    }
     and if cell.has_distinct_names() and tools.all_distinct(id => id) {
       has_distinct_pairs(contacts)
     }
