@@ -80,17 +80,21 @@ fn find_contacts(cell: Cell, tools: [ToolId], paths: [MovePath]) -> List<Contact
   for index, id in tools {
     invariant are_unsorted_contacts_of(cell, tools[..index], paths, contacts)
 
-    contacts += find_tool_contacts(cell, cell.tools[id], paths)
+    add_tool_contacts(edit contacts, cell, cell.tools[id], paths)
   }
 
   contacts.sort_by(contact => contact.begins)
   contacts
 }
 
-fn find_tool_contacts(cell: Cell, tool: Tool, paths: [MovePath]) -> List<Contact> {
-  claim are_tool_contacts(cell, tool, paths, result)
+fn add_tool_contacts(edit contacts: List<Contact>, cell: Cell, tool: Tool, paths: [MovePath]) {
+  claim adds_contacts_of(cell, tool, cell.volumes, paths, old contacts, contacts)
 
-  cell.volumes.filter_map(volume => find_contact(tool, volume, paths, cell.margin))
+  for index, volume in cell.volumes {
+    invariant adds_contacts_of(cell, tool, cell.volumes[..index], paths, old contacts, contacts)
+
+    if find_contact(tool, volume, paths, cell.margin) is some(contact) { contacts.push(contact) }
+  }
 }
 
 // Gives the earliest contact and the smallest clearance, which may come from different parts.

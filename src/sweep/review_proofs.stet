@@ -1,15 +1,24 @@
 // The steps of the proofs in review.stet. No claim that callers rely on names any of this.
 part of review
 
-// Whether these are all the contacts that one tool has, and no others.
-spec fn are_tool_contacts(cell: Cell, tool: Tool, paths: [MovePath], contacts: [Contact]) -> Bool {
-  (every contact in contacts {
-    any volume in cell.volumes { is_contact_of(contact, tool, volume, paths, cell.margin) }
-  })
-    and (every volume in cell.volumes {
-      is_clear_or_listed(tool, volume, paths, cell.margin, contacts)
+// Whether `after` is `before`, followed by all the contacts of the tool with `volumes`, and no
+// others.
+spec fn adds_contacts_of(
+  cell: Cell,
+  tool: Tool,
+  volumes: [Volume],
+  paths: [MovePath],
+  before: [Contact],
+  after: [Contact],
+) -> Bool {
+  if after.size < before.size { return false }
+  added = after[before.size..]
+  identical(after[..before.size], before)
+    and (every contact in added {
+      any volume in volumes { is_contact_of(contact, tool, volume, paths, cell.margin) }
     })
-    and if cell.has_distinct_names() { contacts.all_distinct(contact => contact.volume) }
+    and (every volume in volumes { is_clear_or_listed(tool, volume, paths, cell.margin, added) })
+    and if cell.has_distinct_names() { added.all_distinct(contact => contact.volume) }
 }
 
 // Whether each part of the tool is covered on each of these paths.
