@@ -8,6 +8,7 @@ import sweep/review
 pub const example_cell: Str = embed "../../examples/cell.json"
 pub const example_runbook: Str = embed "../../examples/inspection.runbook"
 pub const probing_runbook: Str = embed "../../examples/probing.runbook"
+pub const half_turn_runbook: Str = embed "../../examples/half_turn.runbook"
 
 // Returns a cell with the given volumes, and one tool, which is a ball at the flange.
 pub fn cell_with_ball(volumes: Str) -> Text {

@@ -5,7 +5,8 @@ import ../main { with_files }
 import ./file_text { cell_json }
 import ./random_models { random_roll }
 import ./fixtures {
-  example_cell, cell_with_ball, cell_with_tips, reported, says_half_turn, verdicts_on,
+  example_cell, half_turn_runbook, cell_with_ball, cell_with_tips, reported, says_half_turn,
+  verdicts_on,
 }
 
 test "a half turn is rejected if only the other way around is blocked" with scenarios {
@@ -48,13 +49,6 @@ test "a half turn about a tip has to be clear both ways around" with scenarios {
 }
 
 test "a half turn's line says so, and a pose on the way picks the direction" with scenarios {
-  runbook = """
-    1 at 600 0 1150 rpy 0 90 90 attach probe
-    2 at 600 0 1150 rpy 0 90 269.995
-    3 at 600 0 1150 rpy 0 90 180  # A pose on the way picks the direction.
-    4 at 600 0 1150 rpy 0 90 90
-    """
-
   lines = [
     "Step 1: approved, carrying no tool",
     "Step 2: REJECTED, carrying probe; a half turn, checked both ways around",
@@ -63,7 +57,7 @@ test "a half turn's line says so, and a pose on the way picks the direction" wit
     "Step 4: approved, carrying probe",
   ]
 
-  with_files(runbook, example_cell, () => {
+  with_files(half_turn_runbook, example_cell, () => {
     expect run_command("runbook cell")
       == reported(1, lines, "Runbook REJECTED: 3 of 4 steps approved.")
   })
