@@ -48,6 +48,8 @@ fn Reader.flange(self) -> Pose fails Problem { @steps.last()?.pose else fail Pro
 // Returns the pose that `words` begin with, and the words after it. Only `by` may leave out its
 // angles. A pose that isn't whole gives none, even if it has a bad number too.
 fn parse_pose(words: [Str]) -> (Pose, [Str])? fails Problem {
+  claim if succeeds and result is some((pose, _)) and words[0] == "at" { is_pose_of(words, pose) }
+
   match words {
     ["at" | "by", x, y, z, "rpy", roll, pitch, yaw, ..] =>
       (solids.pose(parse_triple(x, y, z), parse_triple(roll, pitch, yaw)), words[8..])
