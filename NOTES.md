@@ -49,7 +49,8 @@
   attached, detaches one that isn't, or changes one twice in a step. It needn't attach any.
 - A line ends with LF, CR LF or CR. A runbook is refused if a step or a comment has any other line
   break (a vertical tab, a form feed, U+0085, U+2028 or U+2029), since what follows may look like a
-  step. A form feed may come before or after a step, and up to two byte-order marks may begin the file.
+  step. A form feed may come before or after a step, and up to two byte-order marks may begin the
+  file.
 - After a tip's move, the flange may end up to 0.000001 mm out of range, for rounding. The tip may
   end out of range, and the flange may pass out of it on the way.
 

@@ -13,9 +13,9 @@ clear all along the way. **The geometry behind that answer is tested, but not pr
 
 ## Checking a runbook
 The cell in [examples/cell.json](examples/cell.json) has a press, a column and a lamp to keep out of,
-and two tools, a probe and a camera. This is [examples/inspection.runbook](examples/inspection.runbook).
+and two tools, a probe and a camera. In [examples/inspection.runbook](examples/inspection.runbook),
 `at` and `rpy` give the position and orientation of the flange, which is the end of the arm, where
-tools are mounted.
+tools are mounted:
 
 ```text
 # Weekly inspection. With a pitch of 90, the probe lies level and points along the yaw.
@@ -268,7 +268,8 @@ These hold for every run that finishes, once the command line and the cell's JSO
   tip's move, and the path of a move. It also covers that a turn of 179.99° or more is checked both
   ways around and one of 179.9899° or less isn't, that a clearance is never overstated, and how close
   the report's figures are to the true ones. The tests use cases worked out by hand, volumes that are
-  put in a tool's way, and random files against a plain model that shares no geometry with the program.
+  put in a tool's way, and random files against a plain model that shares no geometry with the
+  program.
 - **Parsing the command line and the JSON** is only tested. So is that well-formed files are accepted,
   that a missing field and the other mistakes in NOTES.md are refused, and which mistake is reported
   first. The ranges of numbers are checked on every run, as the files are read.

@@ -117,11 +117,14 @@ fn find_contact(tool: Tool, volume: Volume, paths: [MovePath], margin: F64) -> C
       meeting = Encounter { path, part: part.placed(tool.mount), volume: volume.solid }
       tick = meeting.first_contact(margin) else continue
       smallest = meeting.smallest_clearance()
+
+      // Whichever of the old and new figures are kept, each is still some part's own.
       prove identical(meeting, meeting_of(path, tool, part, volume))
       prove is_some_part_blocked(tool, volume, paths, margin, tick)
       prove is_some_parts_clearance(tool, volume, paths, smallest)
       prove identical(min(clearance, smallest), smallest)
         or (earliest is not none and identical(min(clearance, smallest), clearance))
+
       earliest = min(tick, earliest else last_tick)
       clearance = min(clearance, smallest)
     }
